@@ -1,0 +1,25 @@
+# Notes
+
+## Open questions about the spec
+
+- **Does a maximum below the opening price count as the runner-up?** Here it does, but the price
+  never falls below the opening price. With an opening price of 100 and an increment of 10, a
+  runner-up at 95 makes the price 105, and one at 50 leaves it at 100. A house that throws such bids
+  out would charge 100 for both.
+- **Who wins when equal maximums arrive at the very same instant?** Neither is earliest, and the
+  file's order mustn't decide. Here the bidder whose name sorts first by its bytes wins, and the
+  explanation says so, in case the house would rather draw lots.
+- **Which band gives the increment when a step crosses into the next band?** Here it's the band that
+  holds the runner-up's maximum. The price isn't rounded to a multiple of the increment.
+
+## Rules that must always hold
+
+1. Nobody is charged more than their maximum. If they revised it, that means the latest one.
+2. A lot is sold exactly when some maximum reaches both the reserve and the opening price, and it's
+   never sold for less than either.
+3. The highest maximum wins, and equal maximums go to the earliest bid.
+4. The winner pays one increment above the runner-up's maximum, or the opening price if alone. Only
+   rules 1 and 2 move that price.
+5. Nobody bids against themselves.
+6. The order in which the bids are listed never changes a result.
+7. No bid is silently dropped: input that can't be understood settles nothing.
