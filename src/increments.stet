@@ -1,0 +1,48 @@
+// The house's table of bidding increments.
+import ./money { Money, PositiveMoney }
+
+// A band covers the prices from `from` up to, but not including, the start of the next band.
+pub data Band { from: Money, increment: PositiveMoney }
+
+// A table in which every price is in exactly one band.
+pub type Increments { pub readonly bands: List<Band> }
+  claim @bands.size > 0 and @bands[0].from == 0
+  claim every i in 0..@bands.size {
+    every j in 0..i { @bands[j].from < @bands[i].from }
+  }
+
+pub type TableProblem = no_band_from_zero | repeated_band(Money)
+
+pub TableProblem is Shown {
+  fn text(self) -> Text {
+    match self {
+      :no_band_from_zero => "the lowest band must start from 0"
+      :repeated_band(from) => "two bands start from {from}"
+    }
+  }
+}
+
+// The bands may come in any order. A table that leaves a price with no increment, or with two, is
+// refused, since a guess would change what somebody pays.
+pub fn Increments.new(bands: [Band]) -> Increments fails TableProblem {
+  claim if succeeds { is_permutation(result.bands, bands) }
+
+  sorted = bands.sorted_by(band => band.from)
+  if sorted.is_empty() or sorted[0].from != 0 { fail :no_band_from_zero }
+  for i in 1..sorted.size {
+    if sorted[i - 1].from == sorted[i].from { fail :repeated_band(sorted[i].from) }
+  }
+
+  Increments { bands: sorted }
+}
+
+pub fn Increments.at(self, price: Money) -> PositiveMoney {
+  // It's the increment of the highest band that starts at or below the price.
+  claim any band in @bands {
+    band.from <= price
+      and result == band.increment
+      and every other in @bands { other.from <= band.from or other.from > price }
+  }
+
+  @bands[@bands.partition_point(band => band.from <= price) - 1].increment
+}
