@@ -1,0 +1,51 @@
+// Bids, and which of them still count once bidders have revised theirs.
+import time { Timestamp }
+import ./money { PositiveMoney }
+
+// Two bids are from the same person if `bidder` is exactly the same.
+pub data Bid { bidder: Text, maximum: PositiveMoney, placed: Timestamp }
+
+// A bidder's later maximum replaces their earlier one, whether it's higher or lower. Repeating a
+// maximum replaces nothing, so it doesn't cost them their place in a tie. Of two at the same
+// instant, the lower is the only one that they surely agreed to pay.
+pub spec fn replaces(newer: Bid, older: Bid) -> Bool {
+  newer.bidder == older.bidder
+    and newer.maximum != older.maximum
+    and (newer.placed > older.placed
+      or (newer.placed == older.placed and newer.maximum < older.maximum))
+}
+
+pub spec fn stands(bid: Bid, bids: [Bid]) -> Bool {
+  bids.has(bid) and every other in bids { not replaces(other, bid) }
+}
+
+// Returns each bidder's current maximum, as the earliest of their bids that hasn't been replaced.
+pub fn standing_by_bidder(bids: [Bid]) -> Map<Text, Bid> {
+  claim every bidder, bid in result { bid.bidder == bidder and stands(bid, bids) }
+  claim every bid in bids { result.has(bid.bidder) }
+  claim every bid in bids {
+    if stands(bid, bids) and result.get(bid.bidder) is some(kept) {
+      kept.maximum == bid.maximum and kept.placed <= bid.placed
+    }
+  }
+
+  var standing = Map<Text, Bid>()
+  history = bids.sorted_by(bid => (bid.placed, -bid.maximum))
+  for at, bid in history {
+    invariant every bidder, kept in standing {
+      kept.bidder == bidder and stands(kept, history[..at])
+    }
+
+    invariant every seen in history[..at] { standing.has(seen.bidder) }
+    invariant every seen in history[..at] {
+      if stands(seen, history[..at]) and standing.get(seen.bidder) is some(kept) {
+        kept.maximum == seen.maximum and kept.placed <= seen.placed
+      }
+    }
+
+    is_repeat = standing.get(bid.bidder) is some(current) and current.maximum == bid.maximum
+    if not is_repeat { standing[bid.bidder] = bid }
+  }
+
+  standing
+}
