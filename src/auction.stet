@@ -1,0 +1,137 @@
+// Settles one lot: who wins it, at what price, and why.
+import ./bids { Bid, standing_by_bidder, stands }
+import ./increments { Increments }
+import ./money { Money, PositiveMoney }
+
+pub data Terms { opening: Money, reserve: Money = 0 }
+
+pub type Outcome = sold(Sale) | unsold(UnsoldReason)
+pub data Sale { winner: Text, price: Money, reason: PriceReason }
+pub type UnsoldReason = no_bids | below_opening | below_reserve
+
+pub type PriceReason =
+  | only_bidder
+  | full_increment(Step)
+  | partial_increment(Step)  // The price stopped at the winner's maximum.
+  | tie_won_by_time
+  | tie_won_by_name  // The equal maximums were placed at the same instant.
+  | raised_to_opening
+  | raised_to_reserve
+
+// The runner-up's maximum, and the increment of the band that it's in.
+pub data Step { runner_up: PositiveMoney, increment: PositiveMoney }
+
+pub spec fn beats(bid: Bid, rival: Bid) -> Bool {
+  bid.maximum > rival.maximum
+    or (bid.maximum == rival.maximum and bid.placed < rival.placed)
+    or (bid.maximum == rival.maximum and bid.placed == rival.placed and bid.bidder < rival.bidder)
+}
+
+pub spec fn is_rival(bid: Bid, bidder: Text, bids: [Bid]) -> Bool {
+  stands(bid, bids) and bid.bidder != bidder
+}
+
+pub spec fn is_runner_up(bid: Bid, winner: Text, bids: [Bid]) -> Bool {
+  is_rival(bid, winner, bids) and every other in bids {
+    if is_rival(other, winner, bids) { other.maximum <= bid.maximum }
+  }
+}
+
+// `bids` are all the bids on this lot, in any order, including those that were later revised.
+pub fn settle(terms: Terms, increments: Increments, bids: [Bid]) -> Outcome {
+  claim never panics
+
+  // It's sold exactly when a maximum reaches both the reserve and the opening price.
+  claim (result is :sold(_)) == any bid in bids {
+    stands(bid, bids) and bid.maximum >= terms.reserve and bid.maximum >= terms.opening
+  }
+
+  // The highest maximum wins, and then the earliest.
+  claim if result is :sold(sale) {
+    any bid in bids {
+      stands(bid, bids) and bid.bidder == sale.winner and every rival in bids {
+        if is_rival(rival, sale.winner, bids) { beats(bid, rival) }
+      }
+    }
+  }
+
+  // A bidder who's alone pays the opening price or the reserve, however many bids they left.
+  claim if result is :sold(sale) and bids.all(bid => bid.bidder == sale.winner) {
+    sale.price == max(terms.opening, terms.reserve)
+  }
+
+  // Otherwise it's one increment above the runner-up, within the lot's terms and the maximum.
+  claim if result is :sold(sale) {
+    every bid in bids {
+      every second in bids {
+        if stands(bid, bids)
+            and bid.bidder == sale.winner
+            and is_runner_up(second, sale.winner, bids) {
+          sale.price == min(
+            bid.maximum,
+            max(second.maximum + increments.at(second.maximum), max(terms.opening, terms.reserve)),
+          )
+        }
+      }
+    }
+  }
+
+  // The buyer is never overcharged, and the seller never gets less than they asked or were offered.
+  claim if result is :sold(sale) {
+    sale.price >= terms.reserve and sale.price >= terms.opening and every bid in bids {
+      if stands(bid, bids) {
+        if bid.bidder == sale.winner {
+          sale.price <= bid.maximum
+        } else {
+          sale.price >= bid.maximum
+        }
+      }
+    }
+  }
+
+  ranking = ranked(bids)
+  best = ranking.first() else return :unsold(:no_bids)
+  if best.maximum < terms.opening { return :unsold(:below_opening) }
+  if best.maximum < terms.reserve { return :unsold(:below_reserve) }
+
+  (price, reason) = match ranking.get(1) {
+    some(runner_up) => price_against(best, runner_up, increments)
+    none => (terms.opening, PriceReason.only_bidder)
+  }
+
+  :sold(raised_to_terms(Sale { winner: best.bidder, price, reason }, terms))
+}
+
+// Returns one bid for each bidder, best first.
+fn ranked(bids: [Bid]) -> List<Bid> {
+  standing_by_bidder(bids).values().sorted_by(bid => (-bid.maximum, bid.placed, bid.bidder[..]))
+}
+
+fn price_against(best: Bid, runner_up: Bid, increments: Increments) -> (Money, PriceReason) {
+  require best.maximum >= runner_up.maximum
+
+  if best.maximum == runner_up.maximum {
+    return (
+      best.maximum,
+      if best.placed < runner_up.placed { :tie_won_by_time } else { :tie_won_by_name },
+    )
+  }
+
+  // Comparing the gap, and not the sum, means that the largest amounts can't overflow.
+  step = Step { runner_up: runner_up.maximum, increment: increments.at(runner_up.maximum) }
+  if best.maximum - step.runner_up < step.increment {
+    (best.maximum, :partial_increment(step))
+  } else {
+    (step.runner_up + step.increment, :full_increment(step))
+  }
+}
+
+fn raised_to_terms(take sale: Sale, terms: Terms) -> Sale {
+  if sale.price < terms.reserve and terms.opening < terms.reserve {
+    Sale { ..sale, price: terms.reserve, reason: :raised_to_reserve }
+  } else if sale.price < terms.opening {
+    Sale { ..sale, price: terms.opening, reason: :raised_to_opening }
+  } else {
+    sale
+  }
+}
