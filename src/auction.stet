@@ -102,8 +102,40 @@ pub fn settle(terms: Terms, increments: Increments, bids: [Bid]) -> Outcome {
   :sold(raised_to_terms(Sale { winner: best.bidder, price, reason }, terms))
 }
 
+pub proof fn order_is_ignored(terms: Terms, increments: Increments, bids: [Bid], shuffled: [Bid]) {
+  require is_permutation(bids, shuffled)
+
+  claim settle(terms, increments, bids) == settle(terms, increments, shuffled)
+
+  // The same bids are ranked either way, so the top two, which decide everything, are the same.
+  prove every bid in bids { stands(bid, bids) == stands(bid, shuffled) }
+  prove every bid in bids {
+    is_first_standing(bid, bids) == is_first_standing(bid, shuffled)
+  }
+
+  prove every bid in ranked(bids) { ranked(shuffled).has(bid) }
+  prove every bid in ranked(shuffled) { ranked(bids).has(bid) }
+  prove ranked(bids).get(0) == ranked(shuffled).get(0)
+  prove ranked(bids).get(1) == ranked(shuffled).get(1)
+}
+
+spec fn is_first_standing(bid: Bid, bids: [Bid]) -> Bool {
+  stands(bid, bids) and every other in bids {
+    if other.bidder == bid.bidder and stands(other, bids) { bid.placed <= other.placed }
+  }
+}
+
 // Returns one bid for each bidder, best first.
 fn ranked(bids: [Bid]) -> List<Bid> {
+  claim every bid in result { is_first_standing(bid, bids) }
+  claim every bid in bids {
+    if is_first_standing(bid, bids) { result.has(bid) }
+  }
+
+  claim every i in 0..result.size {
+    every j in 0..i { beats(result[j], result[i]) }
+  }
+
   standing_by_bidder(bids).values().sorted_by(bid => (-bid.maximum, bid.placed, bid.bidder[..]))
 }
 
