@@ -80,3 +80,71 @@ test "the largest amounts don't overflow" {
   expect outcome([bid("Ann", most - 1, 1), bid("Bob", most, 2)])
     == sold("Bob", most, :partial_increment(Step { runner_up: most - 1, increment: 25 }))
 }
+
+// The generated values are few, so that ties, revisions and the edges of bands come up often.
+type Bidder = ann | bob | cy
+type Small = Int where 1 <= it <= 12
+type Second = u8 where it <= 3
+data Offer { bidder: Bidder, maximum: Small, second: Second }
+
+// Finds the offer that a bidder is held to, by walking back from their last one.
+fn model_current(offers: [Offer], bidder: Bidder) -> Offer? {
+  own = offers.filter(offer => offer.bidder == bidder)
+  var current = try own.max_by(offer => (offer.second, -offer.maximum))
+  for offer in reverse own.sorted_by(offer => (offer.second, -offer.maximum)) {
+    if offer.maximum != current.maximum { break }
+    current = offer
+  }
+
+  current
+}
+
+// Plays the auctioneer, with increments of 1 below 5 and of 3 from there on.
+fn model_sale(offers: [Offer], opening: Int, reserve: Int) -> (Bidder, Int)? {
+  current = Bidder.all.filter_map(bidder => model_current(offers, bidder))
+  best = try current.min_by(offer => (-offer.maximum, offer.second))
+  if best.maximum < opening or best.maximum < reserve { return none }
+
+  var price = opening
+  if current.filter(offer => offer.bidder != best.bidder).max_by(offer => offer.maximum)
+      is some(second) {
+    price = second.maximum + if second.maximum < 5 { 1 } else { 3 }
+  }
+
+  while price < opening or price < reserve { price += 1 }
+  while price > best.maximum { price -= 1 }
+  (best.bidder, price)
+}
+
+test "matches a simple model, and gives a true reason" (
+  offers: List<Offer>,
+  opening: Small,
+  reserve: Small,
+) {
+  increments = Increments.new([Band { from: 0, increment: 1 }, Band { from: 5, increment: 3 }])
+  bids = offers.map(offer => bid(offer.bidder.name, Amount(offer.maximum), offer.second))
+  actual = settle(Terms { opening: Amount(opening), reserve: Amount(reserve) }, increments, bids)
+  some((winner, price)) = model_sale(offers, opening, reserve) else {
+    expect actual is :unsold(_)
+    return
+  }
+
+  :sold(sale) = actual else panic("the model sold this lot")
+  expect (sale.winner, sale.price) == (winner.name, Amount(price))
+
+  best = model_current(offers, winner) else panic("the winner made an offer")
+  rivals = Bidder.all
+    .filter(bidder => bidder != winner)
+    .filter_map(bidder => model_current(offers, bidder))
+  tied = rivals.filter(rival => rival.maximum == best.maximum)
+  expect match sale.reason {
+    :only_bidder => rivals.is_empty() and price == opening
+    :full_increment(step) => sale.price == step.runner_up + step.increment
+    :partial_increment(step) =>
+      price == best.maximum and step.runner_up < sale.price < step.runner_up + step.increment
+    :tie_won_by_time => not tied.is_empty() and tied.all(rival => rival.second > best.second)
+    :tie_won_by_name => tied.any(rival => rival.second == best.second)
+    :raised_to_opening => not rivals.is_empty() and price == opening
+    :raised_to_reserve => price == reserve and reserve > opening
+  }
+}

@@ -1,0 +1,29 @@
+// Puts an outcome into words. They never name a loser, and never give the winner's maximum or the
+// reserve unless that's the price.
+import ./auction { Outcome, PriceReason, UnsoldReason }
+
+pub fn explain(outcome: Outcome) -> Text {
+  match outcome {
+    :sold(sale) => "sold to {sale.winner} for {sale.price} ({price_words(sale.reason)})"
+    :unsold(reason) => "unsold ({unsold_words(reason)})"
+  }
+}
+
+fn price_words(reason: PriceReason) -> Text {
+  match reason {
+    :only_bidder => "the opening price, as the only bidder"
+    :full_increment(step) =>
+      "one increment of {step.increment} above the runner-up's {step.runner_up}"
+    :partial_increment(step) => "their maximum, less than an increment of {step.increment} above the runner-up's {step.runner_up}"
+    :tie_won_by_time => "the earliest of equal maximums"
+    :tie_won_by_name => "equal maximums placed at the same instant, decided by the bidders' names"
+    :raised_to_opening => "raised to the opening price"
+    :raised_to_reserve => "raised to the reserve"
+  }
+}
+
+table unsold_words(reason: UnsoldReason) -> Str {
+  :no_bids       => "no bids"
+  :below_opening => "no maximum reached the opening price"
+  :below_reserve => "no maximum reached the reserve"
+}
