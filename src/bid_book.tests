@@ -1,0 +1,25 @@
+import ./auction { Sale }
+import ./helpers { bid }
+import ./increments { Band }
+
+test "each lot is settled from its own bids, in the order that the lots were added" {
+  var book = BidBook.new()
+  for lot in ["9", "10", "2"] { book.add_lot(lot, Terms { opening: 100 }) }
+  book.add_bid("2", bid("Ann", 500, 1))
+  book.add_bid("9", bid("Ann", 50, 2))  // This is no revision, since it's on another lot.
+  expect book.results(Increments.new([Band { from: 0, increment: 10 }])) == [
+    LotResult { lot: "9", outcome: :unsold(:below_opening) },
+    LotResult { lot: "10", outcome: :unsold(:no_bids) },
+    LotResult {
+      lot: "2",
+      outcome: :sold(Sale { winner: "Ann", price: 100, reason: :only_bidder }),
+    },
+  ]
+}
+
+test "a lot can't be listed twice, and a bid needs a listed lot" {
+  var book = BidBook.new()
+  book.add_lot("1", Terms { opening: 100 })
+  expect book.add_lot("1", Terms { opening: 5 }) fails :repeated_lot("1")
+  expect book.add_bid("2", bid("Ann", 500, 1)) fails :unknown_lot("2")
+}
