@@ -1,0 +1,93 @@
+import ./explain { explain }
+
+const lots = "lot,opening,reserve\n1,100,\n2,100,300\n"
+const header = "lot,bidder,maximum,placed\n"
+
+fn results(bids: Str) -> List<Text> {
+  book = read_bids(bids, read_lots(lots))
+  book.results(read_increments("from,increment\n0,10\n")).map(each => explain(each.outcome))
+}
+
+fn refusal(read: fn() fails Invalid) -> Text {
+  read() catch problem { return problem.message }
+  "accepted"
+}
+
+fn bids_refusal(text: Str) -> Text {
+  refusal(() => { _ = read_bids(text, read_lots(lots)) })
+}
+
+fn lots_refusal(text: Str) -> Text {
+  refusal(() => { _ = read_lots(text) })
+}
+
+fn increments_refusal(text: Str) -> Text {
+  refusal(() => { _ = read_increments(text) })
+}
+
+test "a spreadsheet's export is read by its column names" {
+  text = "\u{feff}Placed, Maximum ,note,Bidder,LOT\r\n\r\n2027-01-05T09:00:00Z, 250.5 ,phoned,\"Lee, Ann\",1\r\n"
+  expect results(text)
+    == ["sold to Lee, Ann for 100.00 (the opening price, as the only bidder)", "unsold (no bids)"]
+}
+
+test "times are compared as instants, to the nanosecond" {
+  earlier = each("2027-01-05T10:30:00+02:00", "2027-01-05T09:00:00.000000001Z")
+  expect results("{header}1,Ann,150,2027-01-05T09:00:00.000000002Z\n1,Bob,150,{earlier}\n")[0]
+    == "sold to Bob for 150.00 (the earliest of equal maximums)"
+}
+
+const noon = "2027-01-05T12:00:00Z"
+
+test "a maximum is never rounded or guessed" {
+  maximum = each("1.005", "1.23E+05", "\"1,500\"", "$5", "99999999999999999999")
+  expect bids_refusal("{header}1,Ann,{maximum},{noon}")
+    == "maximum: must be a number with at most 2 decimal places, on line 2"
+}
+
+test "amounts have to be in range" {
+  expect bids_refusal("{header}1,Ann,{each(0, -5)},{noon}")
+    == "maximum: must be more than 0, on line 2"
+  expect lots_refusal("lot,opening,reserve\n1,-1,") == "opening: can't be negative, on line 2"
+  expect lots_refusal("lot,opening,reserve\n1,5,-1") == "reserve: can't be negative, on line 2"
+  expect increments_refusal("from,increment\n0,0") == "increment: must be more than 0, on line 2"
+}
+
+test "a time needs its zone" {
+  expect bids_refusal("{header}1,Ann,150,2027-01-05T12:00:00")
+    == "placed: must be a date and time, such as 2026-01-02T03:04:05Z, on line 2"
+}
+
+test "a name can't be blank or forge a line of the results" {
+  name = each("", "\u{a0}", "\"Ann\nLot 2\"", "\u{1b}[2J")
+  expect bids_refusal("{header}1,{name},150,{noon}")
+    == "bidder: can't be blank or hold control characters, on line 2"
+}
+
+test "a missing column is refused, even if there are no rows" {
+  expect lots_refusal("lot,opening,resreve\n1,100,300") == "the header has no column \"reserve\""
+  expect bids_refusal(each("", "1,Ann,150,{noon}")) == "the header has no column \"lot\""
+  expect bids_refusal(header) == "accepted"
+}
+
+test "a malformed row is refused" {
+  expect bids_refusal("{header}1,Ann,1,500,{noon}")
+    == "a row has a different number of cells than the header, on line 2"
+  expect bids_refusal("{header}1,\"Ann") == "a quote isn't closed, on line 2"
+}
+
+test "rows that don't fit together are refused" {
+  expect bids_refusal("{header}1,Ann,150,{noon}\n\n3,Ann,150,{noon}\n")
+    == "there's no lot \"3\" in this sale, on line 4"
+  expect lots_refusal("{lots}1,5,") == "lot \"1\" is listed twice, on line 4"
+  expect increments_refusal("from,increment\n50,5") == "the lowest band must start from 0"
+  expect increments_refusal("from,increment\n0,5\n0,6") == "two bands start from 0.00"
+}
+
+test "damaged bids are settled or refused, and never cause a panic" (position: u16, new_byte: u8?) {
+  var damaged = concat([header, "1,\"Lee, Ann\",150.25,{noon}\n2,Bob,400,{noon}\n"])
+  index = Int(position) % damaged.size
+  if new_byte is some(byte) { damaged[index] = byte } else { damaged.truncate(index) }
+  settled = results(damaged.utf8_lossy()) catch Invalid(_) { return }
+  expect settled.size == 2
+}
