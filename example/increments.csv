@@ -1,0 +1,4 @@
+from,increment
+0,5
+100,10
+500,50
