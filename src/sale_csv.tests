@@ -64,6 +64,13 @@ test "a name can't be blank or forge a line of the results" {
     == "bidder: can't be blank or hold control characters, on line 2"
 }
 
+test "two spellings of one name can't bid against each other" {
+  other = each("zoë", "Zoe\u{308}", "Zoë\u{a0}")
+  expect bids_refusal("{header}1,Zoë,150,{noon}\n1,{other},200,{noon}")
+    == "\"{other}\" looks like \"Zoë\", who also bid on this lot, on line 3"
+  expect bids_refusal("{header}1,Zoë,150,{noon}\n2,{other},200,{noon}") == "accepted"
+}
+
 test "a missing column is refused, even if there are no rows" {
   expect lots_refusal("lot,opening,resreve\n1,100,300") == "the header has no column \"reserve\""
   expect bids_refusal(each("", "1,Ann,150,{noon}")) == "the header has no column \"lot\""
