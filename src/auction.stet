@@ -89,6 +89,15 @@ pub fn settle(terms: Terms, increments: Increments, bids: [Bid]) -> Outcome {
     }
   }
 
+  // Whatever `stands` says, the last thing that the winner told the house covers the price.
+  claim if result is :sold(sale) {
+    every bid in bids {
+      if bid.bidder == sale.winner and bid.maximum < sale.price {
+        any later in bids { later.bidder == sale.winner and later.placed > bid.placed }
+      }
+    }
+  }
+
   ranking = ranked(bids)
   best = ranking.first() else return :unsold(:no_bids)
   if best.maximum < terms.opening { return :unsold(:below_opening) }

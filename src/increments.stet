@@ -26,6 +26,10 @@ pub TableProblem is Shown {
 // refused, since a guess would change what somebody pays.
 pub fn Increments.new(bands: [Band]) -> Increments fails TableProblem {
   claim if succeeds { is_permutation(result.bands, bands) }
+  claim succeeds
+    == (bands.any(band => band.from == 0) and every i in 0..bands.size {
+      every j in 0..i { bands[j].from != bands[i].from }
+    })
 
   sorted = bands.sorted_by(band => band.from)
   if sorted.is_empty() or sorted[0].from != 0 { fail :no_band_from_zero }
