@@ -23,3 +23,22 @@
 5. Nobody bids against themselves.
 6. The order in which the bids are listed never changes a result.
 7. No bid is silently dropped: input that can't be understood settles nothing.
+
+## Other rules that a user would notice
+
+- If a bidder leaves two different maximums on a lot at the same instant, the lower one stands.
+- A bid can't be withdrawn, other than by removing its rows. A maximum or an increment of 0 is
+  refused, but an opening price may be 0.
+- The reserve may be below the opening price, and then has no effect.
+- A result never names a loser, and gives the winner's maximum or the reserve only when that's the
+  price. It may give the runner-up's maximum.
+- Lots and bidders are matched by their exact text. The CSV reader trims the spaces around a cell,
+  and refuses a name that's blank or holds control characters.
+- The CSV reader refuses two bidders on one lot whose names differ only in case, in outer whitespace
+  or in how an accent is encoded, since they may be one person.
+- A bid on an unlisted lot, a lot that's listed twice and a band that's listed twice are refused.
+- Column names ignore case, and extra columns are ignored. The `reserve` column has to be there even
+  if it's empty, so that a misspelled header can't sell a lot below its reserve.
+- A point is always the decimal mark, so `1.500` is one and a half. An amount is refused, and never
+  rounded, if it's finer than a hundredth or above 92,233,720,368,547,758.07.
+- Times are compared to the nanosecond. There's no closing time, so every listed bid counts.
