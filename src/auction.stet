@@ -116,12 +116,15 @@ pub proof fn order_is_ignored(terms: Terms, increments: Increments, bids: [Bid],
 
   claim settle(terms, increments, bids) == settle(terms, increments, shuffled)
 
-  // The same bids are ranked either way, so the top two, which decide everything, are the same.
+  // Which bids get ranked depends only on which bids there are.
   prove every bid in bids { stands(bid, bids) == stands(bid, shuffled) }
+
+  // That includes which of a bidder's repeated bids is the first.
   prove every bid in bids {
     is_first_standing(bid, bids) == is_first_standing(bid, shuffled)
   }
 
+  // The ranking has no ties, so the top two, which decide everything, are the same either way.
   prove every bid in ranked(bids) { ranked(shuffled).has(bid) }
   prove every bid in ranked(shuffled) { ranked(bids).has(bid) }
   prove ranked(bids).get(0) == ranked(shuffled).get(0)
