@@ -2,12 +2,12 @@
 // a lot to the wrong person.
 import csv
 import time { Timestamp }
-import unicode
 import ./auction { Terms }
 import ./bid_book { BidBook }
 import ./bids { Bid }
 import ./increments { Band, Increments }
 import ./money { Money, PositiveMoney }
+import ./names { appearance }
 
 // What's wrong with the text, in words for the person who keeps it.
 pub data Invalid { message: Text }
@@ -51,7 +51,7 @@ pub fn read_bids(text: Str, take book: BidBook) -> BidBook fails Invalid {
   each_row<BidRow>(text, (row, line) => {
     // If Ann and ann are one person, she'd bid against herself. If they're two, merging them would
     // lose a bid. Only the house can tell.
-    spelling = spellings.get_or_insert((row.lot, unicode.name_key(row.bidder)), row.bidder)
+    spelling = spellings.get_or_insert((row.lot, appearance(row.bidder)), row.bidder)
     if spelling != row.bidder {
       fail invalid_at(line, "\"{row.bidder}\" looks like \"{spelling}\", who also bid on this lot")
     }
@@ -91,5 +91,5 @@ fn invalid_at(line: Int, message: Str) -> Invalid {
 }
 
 fn is_printable(name: Str) -> Bool {
-  not unicode.trim(name).is_empty() and not name.chars.any(c => c.is_unsafe_to_print())
+  not names.is_blank(name) and not name.chars.any(c => c.is_unsafe_to_print())
 }

@@ -59,7 +59,7 @@ test "a time needs its zone" {
 }
 
 test "a name can't be blank or forge a line of the results" {
-  name = each("", "\u{a0}", "\"Ann\nLot 2\"", "\u{1b}[2J")
+  name = each("", "\u{a0}", "\u{200b}", "\"Ann\nLot 2\"", "\u{1b}[2J")
   expect bids_refusal("{header}1,{name},150,{noon}")
     == "bidder: can't be blank or hold control characters, on line 2"
 }
@@ -69,6 +69,13 @@ test "two spellings of one name can't bid against each other" {
   expect bids_refusal("{header}1,Zoë,150,{noon}\n1,{other},200,{noon}")
     == "\"{other}\" looks like \"Zoë\", who also bid on this lot, on line 3"
   expect bids_refusal("{header}1,Zoë,150,{noon}\n2,{other},200,{noon}") == "accepted"
+}
+
+test "names that only look the same can't bid against each other" {
+  (first, second) =
+    each(("Ann  Lee", "Ann Lee"), ("Ann", "Ann\u{200b}"), ("O'Neil", "O\u{2019}Neil"))
+  expect bids_refusal("{header}1,{first},300,{noon}\n1,{second},400,{noon}")
+    == "\"{second}\" looks like \"{first}\", who also bid on this lot, on line 3"
 }
 
 test "a missing column is refused, even if there are no rows" {

@@ -1,0 +1,56 @@
+// Finds names that a reader could take for the same person's.
+import unicode
+
+// Returns the same key for names that differ only in case, spacing, invisible characters or the
+// form of a character. Accents and word breaks still count.
+pub fn appearance(name: Str) -> Text {
+  var key = "", is_after_space = false
+  for c in folded(name).chars {
+    if is_gap(c) {
+      is_after_space = true
+    } else if not is_invisible(c) {
+      if is_after_space and not key.is_empty() { key.push(' ') }
+      key.push_char(latin_twin(c))
+      is_after_space = false
+    }
+  }
+
+  key
+}
+
+pub fn is_blank(name: Str) -> Bool { name.chars.all(c => is_gap(c) or is_invisible(c)) }
+
+// The empty Braille pattern isn't whitespace to Unicode, but it looks like a space.
+fn is_gap(c: Char) -> Bool { c.is_space() or c == '\u{2800}' }
+
+fn is_invisible(c: Char) -> Bool { c > '\u{7f}' and unicode.is_default_ignorable(c) }
+
+// Drops case and styling, such as ligatures and full-width letters, and splits off the accents.
+fn folded(name: Str) -> Text {
+  if name.is_ascii() { name.lower_ascii() } else { unicode.fold_full(unicode.nfkd(name)) }
+}
+
+// Gives the ASCII character for a curly apostrophe, a dash, or a Cyrillic or Greek letter that
+// looks like a Latin one. Case has been dropped by now, so it's enough that the capitals do.
+table latin_twin(c: Char) -> Char {
+  '\u{2018}' or '\u{2019}' or '\u{2bc}' => '\''
+  '\u{2010}'..='\u{2015}' or '\u{2212}' => '-'
+  '\u{430}' or '\u{3b1}'                => 'a'
+  '\u{432}' or '\u{3b2}'                => 'b'
+  '\u{441}'                             => 'c'
+  '\u{435}' or '\u{3b5}'                => 'e'
+  '\u{43d}' or '\u{3b7}'                => 'h'
+  '\u{456}' or '\u{3b9}'                => 'i'
+  '\u{458}'                             => 'j'
+  '\u{43a}' or '\u{3ba}'                => 'k'
+  '\u{43c}' or '\u{3bc}'                => 'm'
+  '\u{3bd}'                             => 'n'
+  '\u{43e}' or '\u{3bf}'                => 'o'
+  '\u{440}' or '\u{3c1}'                => 'p'
+  '\u{455}'                             => 's'
+  '\u{442}' or '\u{3c4}'                => 't'
+  '\u{445}' or '\u{3c7}'                => 'x'
+  '\u{443}' or '\u{3c5}'                => 'y'
+  '\u{3b6}'                             => 'z'
+  else                                  => c
+}
