@@ -2,20 +2,50 @@
 import ./auction { Outcome, Terms, settle }
 import ./bids { Bid }
 import ./increments { Increments }
+import ./names { appearance }
 
 // The bids are secret, so other modules can only add to them and ask for the results.
-pub type BidBook { lots: Map<Text, Lot> }
+pub type BidBook {
+  lots: Map<Text, Lot>,
+  spellings: Map<(Text, Text), Text> = Map(),  // Each bidder's name, by its lot and its appearance.
+}
+  // Two bids on a lot whose names look the same are one bidder's, so they never compete.
+  claim every _, entry in @lots {
+    every bid in entry.bids {
+      every other in entry.bids { not is_lookalike(bid.bidder, other.bidder) }
+    }
+  }
+
+  claim every lot, entry in @lots {
+    every bid in entry.bids { @spellings.get((lot, appearance(bid.bidder))) == bid.bidder }
+  }
+
+  claim every key, name in @spellings {
+    key.1 == appearance(name)
+      and @lots.get(key.0) is some(entry)
+      and entry.bids.any(bid => bid.bidder == name)
+  }
 
 data Lot { terms: Terms, bids: List<Bid> = [] }
 
+pub spec fn is_lookalike(name: Text, other: Text) -> Bool {
+  name != other and appearance(name) == appearance(other)
+}
+
 pub data LotResult { lot: Text, outcome: Outcome }
-pub type LotProblem = repeated_lot(Text) | unknown_lot(Text)
+
+pub type LotProblem =
+  | repeated_lot(Text)
+  | unknown_lot(Text)
+  | lookalike_bidder(name: Text, earlier: Text)
 
 pub LotProblem is Shown {
   fn text(self) -> Text {
     match self {
       :repeated_lot(lot) => "lot \"{lot}\" is listed twice"
       :unknown_lot(lot) => "there's no lot \"{lot}\" in this sale"
+      :lookalike_bidder(name, earlier) =>
+        "\"{name}\" looks like \"{earlier}\", who also bid on this lot"
     }
   }
 }
@@ -40,10 +70,12 @@ pub fn BidBook.add_lot(edit self, lot: Str, terms: Terms) fails LotProblem {
 }
 
 // To revise a bid, add another from the same bidder.
-pub fn BidBook.add_bid(edit self, lot: Str, bid: Bid) fails LotProblem {
-  claim succeeds == (old @lots).has(lot)
+pub fn BidBook.add_bid(edit self, lot: Str, take bid: Bid) fails LotProblem {
+  claim succeeds
+    == ((old @lots).get(lot) is some(before)
+      and every other in before.bids { not is_lookalike(bid.bidder, other.bidder) })
   claim if fails { identical(self, old self) }
-  claim if (old @lots).get(lot) is some(before) {
+  claim if succeeds and (old @lots).get(lot) is some(before) {
     @lots.get(lot) is some(after)
       and after.terms == before.terms
       and after.bids == before.bids + [bid]
@@ -52,6 +84,11 @@ pub fn BidBook.add_bid(edit self, lot: Str, bid: Bid) fails LotProblem {
   claim every other: Text { other == lot or @lots.get(other) == (old @lots).get(other) }
 
   edit entry = @lots.get(lot) else fail :unknown_lot(lot)
+
+  // If Ann and ann are one person, she'd bid against herself. If they're two, merging them would
+  // lose a bid. Only the house can tell.
+  spelling = @spellings.get_or_insert((lot, appearance(bid.bidder)), bid.bidder)
+  if spelling != bid.bidder { fail :lookalike_bidder(bid.bidder, spelling) }
   entry.bids.push(bid)
 }
 

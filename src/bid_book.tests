@@ -23,3 +23,15 @@ test "a lot can't be listed twice, and a bid needs a listed lot" {
   expect book.add_lot("1", Terms { opening: 5 }) fails :repeated_lot("1")
   expect book.add_bid("2", bid("Ann", 500, 1)) fails :unknown_lot("2")
 }
+
+test "a name that looks like another bidder's on that lot is refused, and changes nothing" {
+  var book = BidBook.new()
+  for lot in ["1", "2"] { book.add_lot(lot, Terms { opening: 100 }) }
+  book.add_bid("1", bid("Ann Lee", 300, 1))
+  before = copy book
+  name = each("Ann  Lee", "Ann Lee\u{200b}", "ann lee")
+  expect book.add_bid("1", bid(name, 400, 2)) fails :lookalike_bidder(_, "Ann Lee")
+  expect book == before
+  expect book.add_bid("1", bid("Ann Lee", 400, 2)) succeeds
+  expect book.add_bid("2", bid(name, 400, 2)) succeeds
+}

@@ -4,8 +4,14 @@ import unicode
 // Returns the same key for names that differ only in case, spacing, invisible characters or the
 // form of a character. Accents and word breaks still count.
 pub fn appearance(name: Str) -> Text {
+  // Most names need only this, which is quicker.
+  if name.bytes.all(byte => ' ' <= byte <= '~') and not name.contains("  ") {
+    return name.trim().lower_ascii()
+  }
+
+  // NFKD undoes styling, such as ligatures and full-width letters, and splits off the accents.
   var key = "", is_after_space = false
-  for c in folded(name).chars {
+  for c in unicode.fold_full(unicode.nfkd(name)).chars {
     if is_gap(c) {
       is_after_space = true
     } else if not is_invisible(c) {
@@ -24,11 +30,6 @@ pub fn is_blank(name: Str) -> Bool { name.chars.all(c => is_gap(c) or is_invisib
 fn is_gap(c: Char) -> Bool { c.is_space() or c == '\u{2800}' }
 
 fn is_invisible(c: Char) -> Bool { c > '\u{7f}' and unicode.is_default_ignorable(c) }
-
-// Drops case and styling, such as ligatures and full-width letters, and splits off the accents.
-fn folded(name: Str) -> Text {
-  if name.is_ascii() { name.lower_ascii() } else { unicode.fold_full(unicode.nfkd(name)) }
-}
 
 // Gives the ASCII character for a curly apostrophe, a dash, or a Cyrillic or Greek letter that
 // looks like a Latin one. Case has been dropped by now, so it's enough that the capitals do.

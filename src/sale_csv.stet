@@ -7,7 +7,7 @@ import ./bid_book { BidBook }
 import ./bids { Bid }
 import ./increments { Band, Increments }
 import ./money { Money, PositiveMoney }
-import ./names { appearance }
+import ./names
 
 // What's wrong with the text, in words for the person who keeps it.
 pub data Invalid { message: Text }
@@ -47,15 +47,7 @@ pub fn read_lots(text: Str) -> BidBook fails Invalid {
 
 // Returns the book with the bids added. The columns are lot, bidder, maximum and placed.
 pub fn read_bids(text: Str, take book: BidBook) -> BidBook fails Invalid {
-  var spellings = Map<(Text, Text), Text>()
   each_row<BidRow>(text, (row, line) => {
-    // If Ann and ann are one person, she'd bid against herself. If they're two, merging them would
-    // lose a bid. Only the house can tell.
-    spelling = spellings.get_or_insert((row.lot, appearance(row.bidder)), row.bidder)
-    if spelling != row.bidder {
-      fail invalid_at(line, "\"{row.bidder}\" looks like \"{spelling}\", who also bid on this lot")
-    }
-
     bid = Bid { bidder: row.bidder, maximum: row.maximum, placed: row.placed }
     book.add_bid(row.lot, bid) catch problem { fail invalid_at(line, "{problem}") }
   })

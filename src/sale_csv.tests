@@ -78,6 +78,12 @@ test "names that only look the same can't bid against each other" {
     == "\"{second}\" looks like \"{first}\", who also bid on this lot, on line 3"
 }
 
+test "a second file of bids can't bring in another spelling" {
+  book = read_bids("{header}1,Ann,300,{noon}", read_lots(lots))
+  expect refusal(() => { _ = read_bids("{header}1,ann,400,{noon}", book) })
+    == "\"ann\" looks like \"Ann\", who also bid on this lot, on line 2"
+}
+
 test "a missing column is refused, even if there are no rows" {
   expect lots_refusal("lot,opening,resreve\n1,100,300") == "the header has no column \"reserve\""
   expect bids_refusal(each("", "1,Ann,150,{noon}")) == "the header has no column \"lot\""
