@@ -1,4 +1,6 @@
 // Settles one lot: who wins it, at what price, and why.
+part reasons
+
 import ./bids { Bid, standing_by_bidder, stands }
 import ./increments { Increments }
 import ./money { Money, PositiveMoney }
@@ -98,10 +100,25 @@ pub fn settle(terms: Terms, increments: Increments, bids: [Bid]) -> Outcome {
     }
   }
 
+  // The reason is true, and so are the amounts in it.
+  claim if result is :unsold(reason) { is_why_unsold(reason, terms, bids) }
+  claim if result is :sold(sale) { is_why_priced(sale, terms, increments, bids) }
+
   ranking = ranked(bids)
   best = ranking.first() else return :unsold(:no_bids)
   if best.maximum < terms.opening { return :unsold(:below_opening) }
   if best.maximum < terms.reserve { return :unsold(:below_reserve) }
+
+  // The ranking's second bid is the runner-up's, and it's the earliest bid of that amount.
+  prove if ranking.get(1) is some(second) {
+    is_runner_up(second, best.bidder, bids) and every rival in bids {
+      if is_rival(rival, best.bidder, bids) and rival.maximum == second.maximum {
+        second.placed <= rival.placed
+      }
+    }
+  } else {
+    bids.all(bid => bid.bidder == best.bidder)
+  }
 
   (price, reason) = match ranking.get(1) {
     some(runner_up) => price_against(best, runner_up, increments)

@@ -100,51 +100,62 @@ fn model_current(offers: [Offer], bidder: Bidder) -> Offer? {
 }
 
 // Plays the auctioneer, with increments of 1 below 5 and of 3 from there on.
-fn model_sale(offers: [Offer], opening: Int, reserve: Int) -> (Bidder, Int)? {
+fn model_outcome(offers: [Offer], opening: Int, reserve: Int) -> Outcome {
   current = Bidder.all.filter_map(bidder => model_current(offers, bidder))
-  best = try current.min_by(offer => (-offer.maximum, offer.second))
-  if best.maximum < opening or best.maximum < reserve { return none }
+  best = current.min_by(offer => (-offer.maximum, offer.second)) else return :unsold(:no_bids)
+  if current.all(offer => offer.maximum < opening) { return :unsold(:below_opening) }
+  if current.all(offer => offer.maximum < reserve) { return :unsold(:below_reserve) }
 
-  var price = opening
-  if current.filter(offer => offer.bidder != best.bidder).max_by(offer => offer.maximum)
-      is some(second) {
-    price = second.maximum + if second.maximum < 5 { 1 } else { 3 }
+  var price = opening, reason = PriceReason.only_bidder
+  rivals = current.filter(offer => offer.bidder != best.bidder)
+  if rivals.map(rival => rival.maximum).max() is some(runner_up) {
+    increment = if runner_up < 5 { 1 } else { 3 }
+    step = Step { runner_up: Amount(runner_up), increment: Amount(increment) }
+    price = runner_up + increment
+    reason = :full_increment(step)
+    while price > best.maximum {
+      price -= 1
+      reason = :partial_increment(step)
+    }
   }
 
-  while price < opening or price < reserve { price += 1 }
-  while price > best.maximum { price -= 1 }
-  (best.bidder, price)
+  tied = rivals.filter(rival => rival.maximum == best.maximum)
+  if not tied.is_empty() { reason = :tie_won_by_time }
+  if tied.any(rival => rival.second == best.second) { reason = :tie_won_by_name }
+  while price < opening or price < reserve {
+    reason = if price < opening { :raised_to_opening } else { :raised_to_reserve }
+    price += 1
+  }
+
+  sold(best.bidder.name, Amount(price), reason)
 }
 
-test "matches a simple model, and gives a true reason" (
+fn settle_offers(offers: [Offer], opening: Int, reserve: Int) -> Outcome {
+  increments = Increments.new([Band { from: 0, increment: 1 }, Band { from: 5, increment: 3 }])
+  bids = offers.map(offer => bid(offer.bidder.name, Amount(offer.maximum), offer.second))
+  settle(Terms { opening: Amount(opening), reserve: Amount(reserve) }, increments, bids)
+}
+
+test "the winner, the price and the reason match a simple model" (
   offers: List<Offer>,
   opening: Small,
   reserve: Small,
 ) {
-  increments = Increments.new([Band { from: 0, increment: 1 }, Band { from: 5, increment: 3 }])
-  bids = offers.map(offer => bid(offer.bidder.name, Amount(offer.maximum), offer.second))
-  actual = settle(Terms { opening: Amount(opening), reserve: Amount(reserve) }, increments, bids)
-  some((winner, price)) = model_sale(offers, opening, reserve) else {
-    expect actual is :unsold(_)
-    return
+  expect settle_offers(offers, opening, reserve) == model_outcome(offers, opening, reserve)
+}
+
+// Random offers seldom hit a three-way tie or an exact increment, so this tries them all.
+test "every small sale matches the model" {
+  var offers = List<Offer>()
+  for bidder in Bidder.all {
+    if each(none, 4, 5, 7, 8) is some(maximum) {
+      offers.push(Offer { bidder, maximum, second: each(0, 1) })
+    }
   }
 
-  :sold(sale) = actual else panic("the model sold this lot")
-  expect (sale.winner, sale.price) == (winner.name, Amount(price))
-
-  best = model_current(offers, winner) else panic("the winner made an offer")
-  rivals = Bidder.all
-    .filter(bidder => bidder != winner)
-    .filter_map(bidder => model_current(offers, bidder))
-  tied = rivals.filter(rival => rival.maximum == best.maximum)
-  expect match sale.reason {
-    :only_bidder => rivals.is_empty() and price == opening
-    :full_increment(step) => sale.price == step.runner_up + step.increment
-    :partial_increment(step) =>
-      price == best.maximum and step.runner_up < sale.price < step.runner_up + step.increment
-    :tie_won_by_time => not tied.is_empty() and tied.all(rival => rival.second > best.second)
-    :tie_won_by_name => tied.any(rival => rival.second == best.second)
-    :raised_to_opening => not rivals.is_empty() and price == opening
-    :raised_to_reserve => price == reserve and reserve > opening
+  for opening in [0, 5, 8] {
+    for reserve in [0, 5, 7, 8] {
+      expect settle_offers(offers, opening, reserve) == model_outcome(offers, opening, reserve)
+    }
   }
 }
