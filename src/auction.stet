@@ -1,5 +1,5 @@
 // Settles one lot: who wins it, at what price, and why.
-part reasons
+part reasons, secrecy
 
 import ./bids { Bid, standing_by_bidder, stands }
 import ./increments { Increments }

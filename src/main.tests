@@ -55,3 +55,98 @@ test "lost output exits with 3" with scenarios {
     expect process.wait_for_exit(1m) == 3
   })
 }
+
+// Runs a sale of one lot, which opens at 100. A bid is a name and a maximum, as in "Ann,300", and
+// each is placed a second after the one before it.
+fn run_lot(reserve: Str, offers: [Str]) -> CommandResult {
+  var rows = "lot,bidder,maximum,placed\n"
+  for second, offer in offers {
+    rows.add("1,{offer},2027-01-05T09:00:{second.zero_pad(2)}Z\n")
+  }
+
+  write_file("bids.csv", rows)
+  write_file("lots.csv", "lot,opening,reserve\n1,100,{reserve}\n")
+  run_command(arguments)
+}
+
+// Expects two sales that differ in a secret to give the same output, which has these words.
+fn expect_alike(first: CommandResult, second: CommandResult, words: Str) {
+  expect first == second
+  expect (first.stdout + first.stderr).contains(words)
+}
+
+test "the output doesn't depend on a maximum that's above the price" with scenarios {
+  (reserve, rival, price, words) = each(
+    ("", "Ann,50", 100, "only bidder"),
+    ("", "Bob,50", 100, "raised to the opening"),
+    ("", "Bob,180", 190, "one increment"),
+    ("250", "Bob,180", 250, "raised to the reserve"),
+  )
+
+  with_tool(() => {
+    expect_alike(
+      run_lot(reserve, [rival, "Ann,300"]),
+      run_lot(reserve, ["Ann,7000", rival, "Ann,{each(price, price + 1, 9000)}"]),
+      words,
+    )
+  })
+}
+
+test "the output doesn't depend on a reserve that's below the price" with scenarios {
+  (rival, price, words) = each(
+    ("Ann,50", 100, "only bidder"),
+    ("Bob,50", 100, "raised to the opening"),
+    ("Bob,180", 190, "one increment"),
+    ("Bob,295", 300, "their maximum"),
+    ("Bob,300", 300, "equal maximums"),
+  )
+
+  with_tool(() => {
+    offers = [rival, "Ann,300"]
+    expect_alike(run_lot("", offers), run_lot("{each(1, price - 1, price)}", offers), words)
+  })
+}
+
+test "the output doesn't depend on who lost, or on bids below the runner-up's" with scenarios {
+  (reserve, maximum, words) = each(
+    ("", 50, "raised to the opening"),
+    ("", 180, "one increment"),
+    ("", 295, "their maximum"),
+    ("", 300, "equal maximums"),
+    ("250", 180, "raised to the reserve"),
+    ("400", 180, "unsold"),
+  )
+
+  with_tool(() => {
+    expect_alike(
+      run_lot(reserve, ["Ann,300", "Bob,{maximum}"]),
+      run_lot(reserve, ["Ann,300", "Cy,900", "Cy,{maximum}", "Di,{each(1, maximum)}"]),
+      words,
+    )
+  })
+}
+
+test "an unsold lot's output doesn't depend on how far short it fell" with scenarios {
+  with_tool(() => {
+    expect_alike(run_lot("301", ["Ann,300"]), run_lot("9000", ["Bob,100"]), "reached the reserve")
+    expect_alike(run_lot("", ["Ann,99"]), run_lot("9000", ["Bob,1"]), "reached the opening")
+    expect_alike(run_lot("", []), run_lot("9000", []), "no bids")
+  })
+}
+
+test "a refusal doesn't depend on the maximums or the reserve" with scenarios {
+  (bidder, suffix, words) = each(
+    ("ann", "", "looks like"),
+    ("", "", "can't be blank"),
+    ("Bob", ".001", "decimal places"),
+    ("Bob", ",000", "number of cells"),
+  )
+
+  with_tool(() => {
+    expect_alike(
+      run_lot("250", ["Ann,300", "{bidder},400{suffix}"]),
+      run_lot("770", ["Ann,880", "{bidder},660{suffix}"]),
+      words,
+    )
+  })
+}
