@@ -50,6 +50,25 @@ pub LotProblem is Shown {
   }
 }
 
+// These let other modules' claims say what a book holds.
+pub spec fn BidBook.bid_count(self) -> Int { @lots.values().sum(entry => entry.bids.size) }
+pub spec fn BidBook.lot_count(self) -> Int { @lots.size }
+
+pub spec fn BidBook.has_bid(self, lot: Text, bid: Bid) -> Bool {
+  @lots.get(lot) is some(entry) and entry.bids.has(bid)
+}
+
+pub spec fn BidBook.has_lot(self, lot: Text, terms: Terms) -> Bool {
+  @lots.get(lot) is some(entry) and entry.terms == terms
+}
+
+// It has the earlier book's lots and no others, with their terms and all their bids.
+pub spec fn BidBook.extends(self, earlier: BidBook) -> Bool {
+  @lots.size == earlier.lots.size and every lot, entry in earlier.lots {
+    @has_lot(lot, entry.terms) and every bid in entry.bids { @has_bid(lot, bid) }
+  }
+}
+
 pub fn BidBook.new() -> BidBook {
   claim result.lots.is_empty()
 

@@ -27,36 +27,84 @@ BandRow is csv.Csv
 LotRow is csv.Csv
 BidRow is csv.Csv
 
+// The number of rows below the header, by the grammar of CSV and not by any reader.
+pub spec fn row_count(text: Str) -> Int {
+  max(csv.table_of(csv.without_bom(text, true), ',').size - 1, 0)
+}
+
+spec fn rows_left(reader: csv.Reader) -> Int { csv.table_of(reader.remaining(), ',').size }
+
 // The columns are from and increment.
 pub fn read_increments(text: Str) -> Increments fails Invalid {
-  var bands = List<Band>()
-  each_row<BandRow>(text, (row, _) => bands.push(Band { from: row.from, increment: row.increment }))
+  // Every row becomes one band.
+  claim if succeeds { result.bands.size == row_count(text) }
+  claim if succeeds {
+    every csv.Reader.decode<BandRow> returned row {
+      result.bands.has(Band { from: row.from, increment: row.increment })
+    }
+  }
+
+  var bands = List<Band>(), reader = read_header<BandRow>(text)
+  while next_row<BandRow>(edit reader) is some(row) {
+    invariant bands.size + rows_left(reader) == row_count(text)
+
+    bands.push(Band { from: row.from, increment: row.increment })
+  }
+
   Increments.new(bands) catch problem { fail Invalid { message: "{problem}" } }
 }
 
 // The columns are lot, opening and reserve. An empty reserve means that there's none.
 pub fn read_lots(text: Str) -> BidBook fails Invalid {
-  var book = BidBook.new()
-  each_row<LotRow>(text, (row, line) => {
+  // Every row becomes one lot, which has no bids yet.
+  claim if succeeds {
+    result.lot_count() == row_count(text) and result.bid_count() == 0
+  }
+
+  claim if succeeds {
+    every csv.Reader.decode<LotRow> returned row {
+      result.has_lot(row.lot, Terms { opening: row.opening, reserve: row.reserve else 0 })
+    }
+  }
+
+  var book = BidBook.new(), reader = read_header<LotRow>(text)
+  while next_row<LotRow>(edit reader) is some(row) {
+    invariant book.lot_count() + rows_left(reader) == row_count(text) and book.bid_count() == 0
+
     terms = Terms { opening: row.opening, reserve: row.reserve else 0 }
-    book.add_lot(row.lot, terms) catch problem { fail invalid_at(line, "{problem}") }
-  })
+    book.add_lot(row.lot, terms) catch problem { fail invalid_at(reader.line, "{problem}") }
+  }
 
   book
 }
 
 // Returns the book with the bids added. The columns are lot, bidder, maximum and placed.
 pub fn read_bids(text: Str, take book: BidBook) -> BidBook fails Invalid {
-  each_row<BidRow>(text, (row, line) => {
+  // Every row adds one bid, on its own lot, and the book loses nothing.
+  claim if succeeds {
+    result.bid_count() == (old book).bid_count() + row_count(text)
+  }
+
+  claim if succeeds { result.extends(old book) }
+  claim if succeeds {
+    every csv.Reader.decode<BidRow> returned row {
+      result.has_bid(row.lot, Bid { bidder: row.bidder, maximum: row.maximum, placed: row.placed })
+    }
+  }
+
+  var reader = read_header<BidRow>(text)
+  while next_row<BidRow>(edit reader) is some(row) {
+    invariant book.bid_count() + rows_left(reader) == (old book).bid_count() + row_count(text)
+    invariant book.extends(old book)
+
     bid = Bid { bidder: row.bidder, maximum: row.maximum, placed: row.placed }
-    book.add_bid(row.lot, bid) catch problem { fail invalid_at(line, "{problem}") }
-  })
+    book.add_bid(row.lot, bid) catch problem { fail invalid_at(reader.line, "{problem}") }
+  }
 
   book
 }
 
-// Passes each row to `handle`, with the number of its line.
-fn each_row<Row: csv.Csv + Owned>(text: Str, handle: fn(Row, Int) fails Invalid) fails Invalid {
+fn read_header<Row: csv.Csv>(text: Str) -> csv.Reader fails Invalid {
   var reader = csv.named_reader(text, ',') catch e { fail Invalid { message: "{e}" } }
   reader.rename_columns(name => name.trim().lower_ascii()) catch e {
     fail Invalid { message: "{e}" }
@@ -69,12 +117,15 @@ fn each_row<Row: csv.Csv + Owned>(text: Str, handle: fn(Row, Int) fails Invalid)
     }
   }
 
-  while reader.next() catch e { fail Invalid { message: "{e}" } } {
-    row = reader.decode<Row>(csv.RecordOptions { trim_cells: true }) catch e {
-      fail Invalid { message: "{e}" }
-    }
+  reader
+}
 
-    handle(row, reader.line)
+// Returns none at the end of the text.
+fn next_row<Row: csv.Csv + Owned>(edit reader: csv.Reader) -> Row? fails Invalid {
+  has_row = reader.next() catch e { fail Invalid { message: "{e}" } }
+  if not has_row { return none }
+  reader.decode<Row>(csv.RecordOptions { trim_cells: true }) catch e {
+    fail Invalid { message: "{e}" }
   }
 }
 
