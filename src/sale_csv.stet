@@ -106,6 +106,7 @@ pub fn read_bids(text: Str, take book: BidBook) -> BidBook fails Invalid {
 
 fn read_header<Row: csv.Csv>(text: Str) -> csv.Reader fails Invalid {
   var reader = csv.named_reader(text, ',') catch e { fail Invalid { message: "{e}" } }
+  check_quotes(reader.names, reader.line)
   reader.rename_columns(name => name.trim().lower_ascii()) catch e {
     fail Invalid { message: "{e}" }
   }
@@ -124,8 +125,22 @@ fn read_header<Row: csv.Csv>(text: Str) -> csv.Reader fails Invalid {
 fn next_row<Row: csv.Csv + Owned>(edit reader: csv.Reader) -> Row? fails Invalid {
   has_row = reader.next() catch e { fail Invalid { message: "{e}" } }
   if not has_row { return none }
+  check_quotes(reader.row, reader.line)
   reader.decode<Row>(csv.RecordOptions { trim_cells: true }) catch e {
     fail Invalid { message: "{e}" }
+  }
+}
+
+// Two stray quotes in one column, such as ditto marks in a note, are valid CSV for a single cell
+// that takes in the rows between them. That cell's first line has the commas that would have
+// finished its row, and its last line has those that would have come before it in the other row.
+fn check_quotes(row: [Text], line: Int) fails Invalid {
+  for column, cell in row {
+    (first, some(rest)) = cell.cut('\n') else continue
+    last = rest.cut_last('\n').1 else rest
+    if first.count(",") >= row.size - 1 - column and last.count(",") >= column {
+      fail invalid_at(line, "a quoted cell seems to hold other rows")
+    }
   }
 }
 

@@ -96,6 +96,37 @@ test "a malformed row is refused" {
   expect bids_refusal("{header}1,\"Ann") == "a quote isn't closed, on line 2"
 }
 
+test "stray quotes in an extra column can't swallow a row" {
+  (open, close) = each(("\"", "\""), ("\"as before, by phone", "the big one, 12\""))
+  end = each("\n", "\r\n")
+  message = "a quoted cell seems to hold other rows, on line 2"
+  rows = each(
+    ["lot,bidder,maximum,placed,note", "1,Ann,300,{noon},{open}", "1,Bob,400,{noon},{close}"],
+    ["lot,bidder,note,maximum,placed", "1,Ann,{open},300,{noon}", "1,Bob,{close},400,{noon}"],
+    [
+      "note,lot,bidder,maximum,placed",
+      "{open},1,Ann,300,{noon}",
+      ",1,Cy,5,{noon}",
+      "{close},1,Bob,400,{noon}",
+    ],
+  )
+
+  expect bids_refusal(rows.join(end)) == message
+  expect lots_refusal("lot,opening,reserve,note{end}1,100,,{open}{end}2,100,,{close}") == message
+  expect increments_refusal("from,increment,note{end}0,5,{open}{end}100,10,{close}") == message
+}
+
+test "a stray quote in the header can't swallow a row" {
+  expect bids_refusal("lot,bidder,maximum,placed,\"note\n1,Ann,300,{noon},12\"\n")
+    == "a quoted cell seems to hold other rows, on line 1"
+}
+
+test "a note may run over several lines" {
+  note = "\"Phoned, twice.\n1 High St, Town, County\nSaid \"\"yes\"\", I think\""
+  expect results("lot,bidder,maximum,placed,note\n1,Ann,300,{noon},{note}\n1,Bob,400,{noon},")[0]
+    == "sold to Bob for 310.00 (one increment of 10.00 above the runner-up's 300.00)"
+}
+
 test "rows that don't fit together are refused" {
   expect bids_refusal("{header}1,Ann,150,{noon}\n\n3,Ann,150,{noon}\n")
     == "there's no lot \"3\" in this sale, on line 4"
