@@ -1,5 +1,7 @@
 // These tests run the real main on a simulated machine.
 import server/scenarios { CommandResult, run_command, start_command, write_file }
+import ./auction { settle }
+import ./sample_sales { Layout, LotName, SampleSale }
 
 const arguments = "bids.csv --lots lots.csv --increments increments.csv"
 
@@ -25,6 +27,24 @@ test "it prints a line for each lot" with scenarios {
       stdout: "Lot 1: sold to Ann for 190.00 (one increment of 10.00 above the runner-up's 180.00)\n"
         + "Lot 2: unsold (no bids)\n",
     }
+  })
+}
+
+test "it prints what the library says of each lot, for any sale" (sale: SampleSale, layout: Layout)
+    with scenarios {
+  var expected = ""
+  for lot in LotName.all {
+    own_bids = sale.bids.filter(bid => bid.lot == lot).map(bid => bid.value())
+    expected.add(
+      "Lot {lot.label}: {explain(settle(sale.terms(lot), sale.increments(), own_bids))}\n"
+    )
+  }
+
+  with_tool(() => {
+    write_file("bids.csv", sale.bids_csv(layout))
+    write_file("lots.csv", sale.lots_csv(layout))
+    write_file("increments.csv", sale.increments_csv(layout))
+    expect run_command(arguments) == CommandResult { stdout: expected }
   })
 }
 

@@ -1,4 +1,5 @@
 import ./explain { explain }
+import ./sample_sales { Layout, LotName, SampleSale }
 
 const lots = "lot,opening,reserve\n1,100,\n2,100,300\n"
 const header = "lot,bidder,maximum,placed\n"
@@ -29,6 +30,17 @@ test "a spreadsheet's export is read by its column names" {
   text = "\u{feff}Placed, Maximum ,note,Bidder,LOT\r\n\r\n2027-01-05T09:00:00Z, 250.5 ,phoned,\"Lee, Ann\",1\r\n"
   expect results(text)
     == ["sold to Lee, Ann for 100.00 (the opening price, as the only bidder)", "unsold (no bids)"]
+}
+
+test "any sale reads back exactly, however its files are laid out" (
+  sale: SampleSale,
+  layout: Layout,
+) {
+  var book = BidBook.new()
+  for lot in LotName.all { book.add_lot(lot.label, sale.terms(lot)) }
+  for bid in sale.bids { book.add_bid(bid.lot.label, bid.value()) }
+  expect read_bids(sale.bids_csv(layout), read_lots(sale.lots_csv(layout))) == book
+  expect read_increments(sale.increments_csv(layout)) == sale.increments()
 }
 
 test "times are compared as instants, to the nanosecond" {
