@@ -106,13 +106,14 @@ pub fn read_bids(text: Str, take book: BidBook) -> BidBook fails Invalid {
 
 fn read_header<Row: csv.Csv>(text: Str) -> csv.Reader fails Invalid {
   var reader = csv.named_reader(text, ',') catch e { fail Invalid { message: "{e}" } }
-  check_quotes(reader.names, reader.line)
+  columns = csv.column_names<Row>()
+  check_quotes(reader.names, columns.size, reader.line)
   reader.rename_columns(name => name.trim().lower_ascii()) catch e {
     fail Invalid { message: "{e}" }
   }
 
   // This also refuses a file with no rows, if it's empty or its only bid was taken for the header.
-  for column in csv.column_names<Row>() {
+  for column in columns {
     if not reader.names.has(column) {
       fail Invalid { message: "the header has no column \"{column}\"" }
     }
@@ -125,20 +126,20 @@ fn read_header<Row: csv.Csv>(text: Str) -> csv.Reader fails Invalid {
 fn next_row<Row: csv.Csv + Owned>(edit reader: csv.Reader) -> Row? fails Invalid {
   has_row = reader.next() catch e { fail Invalid { message: "{e}" } }
   if not has_row { return none }
-  check_quotes(reader.row, reader.line)
+  check_quotes(reader.row, reader.names.size, reader.line)
   reader.decode<Row>(csv.RecordOptions { trim_cells: true }) catch e {
     fail Invalid { message: "{e}" }
   }
 }
 
-// Two stray quotes in one column, such as ditto marks in a note, are valid CSV for a single cell
-// that takes in the rows between them. That cell's first line has the commas that would have
-// finished its row, and its last line has those that would have come before it in the other row.
-fn check_quotes(row: [Text], line: Int) fails Invalid {
+// Two stray quotes, such as ditto marks in a column of notes, are valid CSV for a single cell that
+// takes in the rows between them. So this refuses a cell that starts on one line and ends on
+// another, if each of those lines has enough commas for a row of `width` cells.
+fn check_quotes(row: [Text], width: Int, line: Int) fails Invalid {
   for column, cell in row {
     (first, some(rest)) = cell.cut('\n') else continue
     last = rest.cut_last('\n').1 else rest
-    if first.count(",") >= row.size - 1 - column and last.count(",") >= column {
+    if column + 1 + first.count(",") >= width and last.count(",") + row.size - column >= width {
       fail invalid_at(line, "a quoted cell seems to hold other rows")
     }
   }

@@ -1,4 +1,5 @@
 import ./explain { explain }
+import ./money { Amount }
 import ./sample_sales { Layout, LotName, SampleSale }
 
 const lots = "lot,opening,reserve\n1,100,\n2,100,300\n"
@@ -129,14 +130,16 @@ test "stray quotes in an extra column can't swallow a row" {
 }
 
 test "a stray quote in the header can't swallow a row" {
-  expect bids_refusal("lot,bidder,maximum,placed,\"note\n1,Ann,300,{noon},12\"\n")
+  row = each("1,Ann,300,{noon},12\"", "1\",Ann,300,{noon},ok")
+  expect bids_refusal("lot,bidder,maximum,placed,\"note\n{row}\n")
     == "a quoted cell seems to hold other rows, on line 1"
 }
 
-test "a note may run over several lines" {
+test "a note, or its heading, may run over several lines" {
   note = "\"Phoned, twice.\n1 High St, Town, County\nSaid \"\"yes\"\", I think\""
-  expect results("lot,bidder,maximum,placed,note\n1,Ann,300,{noon},{note}\n1,Bob,400,{noon},")[0]
-    == "sold to Bob for 310.00 (one increment of 10.00 above the runner-up's 300.00)"
+  expect results(
+    "lot,bidder,maximum,placed,\"our\nnote\"\n1,Ann,300,{noon},{note}\n1,Bob,400,{noon},"
+  )[0] == "sold to Bob for 310.00 (one increment of 10.00 above the runner-up's 300.00)"
 }
 
 test "rows that don't fit together are refused" {
@@ -147,10 +150,88 @@ test "rows that don't fit together are refused" {
   expect increments_refusal("from,increment\n0,5\n0,6") == "two bands start from 0.00"
 }
 
-test "damaged bids are settled or refused, and never cause a panic" (position: u16, new_byte: u8?) {
-  var damaged = concat([header, "1,\"Lee, Ann\",150.25,{noon}\n2,Bob,400,{noon}\n"])
+// Splits a line at the commas that are outside quotes.
+fn model_cells(line: Str) -> List<Text> {
+  var cells: List<Text> = [""], is_quoted = false
+  chars = line.char_list()
+  for at, c in chars {
+    if c == '"' {
+      // Inside a cell, two quotes stand for one.
+      if not is_quoted and chars.get(at - 1) == '"' { cells[cells.size - 1].push('"') }
+      is_quoted = not is_quoted
+    } else if c == ',' and not is_quoted {
+      cells.push("")
+    } else {
+      cells[cells.size - 1].push_char(c)
+    }
+  }
+
+  cells.map(cell => "{cell.trim()}")
+}
+
+// Reads bids without the csv library. Every line below the header is one, unless it's inside a
+// quoted note and has too few commas to be a bid.
+fn model_book(text: Str) -> BidBook {
+  var book = read_lots(lots), quotes = 0
+  for index, line in text.lines().filter(line => not line.is_empty()) {
+    is_in_note = quotes % 2 == 1 and line.count(",") < 3
+    quotes += line.count("\"")
+    if index == 0 or is_in_note { continue }
+
+    [lot, bidder, maximum, placed, ..] = model_cells(line) else panic("\"{line}\" isn't a bid")
+    amount = Amount.read(maximum) else panic("\"{maximum}\" isn't an amount")
+    book.add_bid(lot, Bid { bidder, maximum: amount, placed: Timestamp.parse(placed) })
+  }
+
+  book
+}
+
+fn expect_whole_or_refused(damaged: [u8]) {
+  text = damaged.utf8_lossy()
+  book = read_bids(text, read_lots(lots)) catch Invalid(_) { return }
+  expect book == model_book(text)
+  expect book.results(read_increments("from,increment\n0,10\n")).size == 2
+}
+
+const samples: List<Text> = [
+  "{header}1,\"Lee, Ann\",150.25,{noon}\n2,Bob,400,{noon}\n",
+  "lot,bidder,maximum,placed,note\n1,Ann,150,{noon},\n1,Bob,400,{noon},\"\"\n2,Cy,9,{noon},ok\n",
+]
+
+test "damaged bids are refused, or every line of them is in the book" (
+  position: u16,
+  new_byte: u8?,
+) {
+  var damaged = copy samples[each(0, 1)].bytes
   index = Int(position) % damaged.size
   if new_byte is some(byte) { damaged[index] = byte } else { damaged.truncate(index) }
-  settled = results(damaged.utf8_lossy()) catch Invalid(_) { return }
-  expect settled.size == 2
+  expect_whole_or_refused(damaged)
+}
+
+test "no slip at any place in a file loses or alters a bid" {
+  sample = samples[each(0, 1)].bytes
+  expect read_bids(sample.utf8_lossy(), read_lots(lots)) == model_book(sample.utf8_lossy())
+  for at in 0..sample.size {
+    expect_whole_or_refused(sample[..at])
+    expect_whole_or_refused(concat([sample[..at], sample[at + 1..]]))
+    for byte in "\",\n\r\t #.-2\0".bytes {
+      expect_whole_or_refused(concat([sample[..at], [byte], sample[at..]]))
+      expect_whole_or_refused(concat([sample[..at], [byte], sample[at + 1..]]))
+    }
+  }
+}
+
+test "no pair of stray quotes loses or alters a bid" {
+  sample = samples[each(0, 1)].bytes
+  for second in 0..sample.size {
+    for first in 0..second {
+      expect_whole_or_refused(concat([
+        sample[..first],
+        "\"",
+        sample[first..second],
+        "\"",
+        sample[second..],
+      ]))
+    }
+  }
 }
