@@ -16,5 +16,8 @@ END
 "$PROGRAM" "$example/bids.csv" --lots "$example/lots.csv" --increments "$example/increments.csv" > out
 diff expected out
 
+# README.md shows those same lines.
+sed -n 's/^    Lot /Lot /p' "$example/../README.md" | diff expected -
+
 "$PROGRAM" --help > out
 grep -q usage out
