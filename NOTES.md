@@ -11,6 +11,9 @@
   explanation says so, in case the house would rather draw lots.
 - **Which band gives the increment when a step crosses into the next band?** Here it's the band that
   holds the runner-up's maximum. The price isn't rounded to a multiple of the increment.
+- **What makes two bids the same person's?** The files have only a name. Here two names that look the
+  same on one lot stop the sale until the house makes them equal or plainly different. `Ann Lee` and
+  `A. Lee` still bid against each other, so a client number in the `bidder` column would be safer.
 
 ## Rules that must always hold
 
@@ -23,6 +26,9 @@
 5. Nobody bids against themselves.
 6. The order in which the bids are listed never changes a result.
 7. No bid is silently dropped: input that can't be understood settles nothing.
+8. A result never names a loser, and gives the winner's maximum or the reserve only when that's the
+   price. It may give the runner-up's maximum.
+9. The reason that's given for a result is true.
 
 ## Other rules that a user would notice
 
@@ -30,8 +36,7 @@
 - A bid can't be withdrawn, other than by removing its rows. A maximum or an increment of 0 is
   refused, but an opening price may be 0.
 - The reserve may be below the opening price, and then has no effect.
-- A result never names a loser, and gives the winner's maximum or the reserve only when that's the
-  price. It may give the runner-up's maximum.
+- A refusal may name a lot or a bidder, but doesn't quote a maximum or a reserve.
 - Lots and bidders are matched by their exact text. The CSV reader trims the spaces around a cell,
   and refuses a name that holds control characters, or has nothing visible in it.
 - A `BidBook`, and so the command, refuses two bidders on one lot whose names look the same, since

@@ -66,24 +66,61 @@ fn main() {
 | bids, increments, money | `Bid`, the `Increments` table and the types of amounts |
 | explain | An outcome in words |
 | bid_book | `BidBook`, for a sale of many lots: `add_lot`, `add_bid` and `results` |
+| names | `appearance`, the key by which a `BidBook` finds names that look the same |
 | sale_csv | `read_increments`, `read_lots` and `read_bids`, for the files above |
 
 ## What's proved, and what's only tested
 
-These are proved for all bids, terms and tables that the library can be given. A maximum here is the
-one that stands after revisions.
+### Proved
+
+These hold for all bids, terms and tables that the library can be given. A maximum here is the one
+that stands after revisions.
 
 - Nobody is charged more than their maximum.
 - A lot is sold exactly when a maximum reaches both the reserve and the opening price. It's never
   sold for less than either, or for less than a loser's maximum.
 - The highest maximum wins, and equal maximums go to the earliest bid.
 - The price is exactly the one described above, with the increment of the runner-up's band. The
-  runner-up is always somebody else, so nobody bids against themselves.
+  runner-up always has a different name from the winner.
+- The reason in an `Outcome` is true, whether the lot is sold or not. So are the runner-up's maximum
+  and the increment that it gives.
 - The order of a lot's bids changes neither the winner, the price nor the reason.
 - A table of increments is accepted exactly when it puts every price in one band.
-- A `BidBook` keeps every bid that it accepts, and settles each lot from that lot's own bids.
+- A `BidBook` keeps every bid that it accepts, and settles each lot from that lot's own bids. It
+  refuses a bid only if the lot isn't listed, or if the name looks like another bidder's on that lot.
+  No lot in it ever has two bidders whose names `names.appearance` finds alike.
+- When a file is accepted, it adds exactly as many bands, lots or bids as it has CSV rows. Each row
+  that was decoded is there with its values unchanged, and reading bids loses none of the earlier
+  ones.
 - Settling a lot never panics or overflows, however large the amounts.
 
-These are only tested: that the reason given for a result is the right one, its wording, reading
-the CSV files, and the command's output and exit codes. The tests also compare winners and prices
-with a simple model, and run 400,000 bids through the built command.
+An `Outcome` keeps the sale's secrets. It's proved to stay exactly the same if you change:
+
+- a winner's maximum that's above the price, to any other that covers the price;
+- a reserve that's below the price, to any other up to the price;
+- the losers' names, number or bids, as long as the highest losing maximum is the same. In a tie,
+  the same bidder also has to win in the same way, by time or by name;
+- an unsold lot's reserve or bids, as long as it stays unsold, and you don't change whether it has
+  bids or whether one reaches the opening price.
+
+### Only tested
+
+- **Which names look alike.** The tests cover the kinds that NOTES.md lists. Other lookalikes, such
+  as `l` and `I` or a rare script's letters, count as different people, and so do `Ann Lee` and
+  `A. Lee`. `settle`, when it's called without a `BidBook`, compares names exactly.
+- **Turning a row's cells into names, amounts and times, and accepting a valid file.** Generated
+  sales are written in many layouts, and have to read back exactly.
+- **Noticing a damaged file.** Sample files with a slip at each place, or any pair of stray quotes,
+  have to be refused or give the bid that's on each line. Nothing can notice a file that's cut off
+  between rows, or a slip that leaves another valid amount.
+- **The wording, and the command's output and exit codes.** The proofs stop at the `Outcome`. For
+  generated sales, the command has to print what the library says. For pairs of sales that differ
+  only in a secret, it has to print the same, even in a refusal. Nothing covers how long it takes.
+
+The tests also compare whole outcomes with a simple model, run both examples on this page, and run
+400,000 bids through the built command.
+
+### Checked as it runs
+
+Amounts are tested against their ranges when they're made, and a name from a file is tested for
+being blank or holding control characters.
