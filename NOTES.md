@@ -11,9 +11,9 @@
   explanation says so, in case the house would rather draw lots.
 - **Which band gives the increment when a step crosses into the next band?** Here it's the band that
   holds the runner-up's maximum. The price isn't rounded to a multiple of the increment.
-- **What makes two bids the same person's?** The files have only a name. Here two names that look the
-  same on one lot stop the sale until the house makes them equal or plainly different. `Ann Lee` and
-  `A. Lee` still bid against each other, so a client number in the `bidder` column would be safer.
+- **What makes two bids the same person's?** The files have only a name. Here two names that look
+  the same on one lot stop the sale until the house makes them equal or plainly different. `Ann Lee`
+  and `A. Lee` still bid against each other, so a client number in `bidder` would be safer.
 
 ## Rules that must always hold
 

@@ -87,8 +87,8 @@ that stands after revisions.
 - The order of a lot's bids changes neither the winner, the price nor the reason.
 - A table of increments is accepted exactly when it puts every price in one band.
 - A `BidBook` keeps every bid that it accepts, and settles each lot from that lot's own bids. It
-  refuses a bid only if the lot isn't listed, or if the name looks like another bidder's on that lot.
-  No lot in it ever has two bidders whose names `names.appearance` finds alike.
+  refuses a bid only if the lot isn't listed, or if the name looks like another bidder's on that
+  lot. No lot in it ever has two bidders whose names `names.appearance` finds alike.
 - When a file is accepted, it adds exactly as many bands, lots or bids as it has CSV rows. Each row
   that was decoded is there with its values unchanged, and reading bids loses none of the earlier
   ones.

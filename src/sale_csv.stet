@@ -47,6 +47,9 @@ pub fn read_increments(text: Str) -> Increments fails Invalid {
   var bands = List<Band>(), reader = read_header<BandRow>(text)
   while next_row<BandRow>(edit reader) is some(row) {
     invariant bands.size + rows_left(reader) == row_count(text)
+    invariant every csv.Reader.decode<BandRow> returned seen {
+      bands.has(Band { from: seen.from, increment: seen.increment })
+    }
 
     bands.push(Band { from: row.from, increment: row.increment })
   }
@@ -105,6 +108,9 @@ pub fn read_bids(text: Str, take book: BidBook) -> BidBook fails Invalid {
 }
 
 fn read_header<Row: csv.Csv>(text: Str) -> csv.Reader fails Invalid {
+  claim if succeeds { rows_left(result) == row_count(text) }
+  claim if succeeds { result.separator_byte() == ',' and not result.is_exact() }
+
   var reader = csv.named_reader(text, ',') catch e { fail Invalid { message: "{e}" } }
   columns = csv.column_names<Row>()
   check_quotes(reader.names, columns.size, reader.line)
