@@ -129,6 +129,21 @@ test "stray quotes in an extra column can't swallow a row" {
   expect increments_refusal("from,increment,note{end}0,5,{open}{end}100,10,{close}") == message
 }
 
+test "a stray quote can't swallow a row by closing on a line of its own" {
+  message = "a quoted cell seems to hold other rows, on line 2"
+  close = each("\n\"", "the big one\nabout 12\"")
+  expect bids_refusal(
+    "lot,bidder,maximum,placed,note\n1,Ann,300,{noon},\"\n1,Bob,400,{noon},{close}"
+  ) == message
+  expect increments_refusal("from,increment,note\n0,5,\"\n100,50,{close}") == message
+}
+
+test "a stray quote can't give one bidder another's maximum" {
+  expect bids_refusal(
+    "lot,bidder,note,maximum,placed\n1,Ann,\"Phoned\ntwice,300,{noon}\n1,Bob,12\",400,{noon}"
+  ) == "a quoted cell seems to hold other rows, on line 2"
+}
+
 test "a stray quote in the header can't swallow a row" {
   row = each("1,Ann,300,{noon},12\"", "1\",Ann,300,{noon},ok")
   expect bids_refusal("lot,bidder,maximum,placed,\"note\n{row}\n")
@@ -140,6 +155,19 @@ test "a note, or its heading, may run over several lines" {
   expect results(
     "lot,bidder,maximum,placed,\"our\nnote\"\n1,Ann,300,{noon},{note}\n1,Bob,400,{noon},"
   )[0] == "sold to Bob for 310.00 (one increment of 10.00 above the runner-up's 300.00)"
+}
+
+test "commas in a catalog's description, or in an address, don't stop the sale" {
+  expect lots_refusal(
+    each(
+      "lot,opening,reserve,description\n1,100,,\"A Ming vase\nBlue, white, chipped, no lid\"",
+      "lot,description,opening,reserve\n1,\"Vase, blue, 30 cm\nChipped, no lid\",100,",
+      "lot,opening,reserve,\"Seller's\nname\",phone,email\n1,100,,,,",
+    )
+  ) == "accepted"
+  expect bids_refusal(
+    "lot,bidder,maximum,placed,note\n1,Ann,300,{noon},\"Send to\nFlat 2, High St, Ely, Cambs, UK\""
+  ) == "accepted"
 }
 
 test "rows that don't fit together are refused" {
