@@ -251,7 +251,7 @@ test "no slip at any place in a file loses or alters a bid" {
 
 test "no pair of stray quotes loses or alters a bid" {
   sample = samples[each(0, 1)].bytes
-  for second in 0..sample.size {
+  for second in 0..=sample.size {
     for first in 0..second {
       expect_whole_or_refused(concat([
         sample[..first],
@@ -262,4 +262,94 @@ test "no pair of stray quotes loses or alters a bid" {
       ]))
     }
   }
+}
+
+// Each file's header and three rows, without notes.
+const plain_bids: List<Text> = [
+  "lot,bidder,maximum,placed",
+  "1,Ann,300,{noon}",
+  "1,Bob,400.50,{noon}",
+  "2,Cy,9,{noon}",
+]
+
+const plain_lots: List<Text> = ["lot,opening,reserve", "A,100,", "B,5,300", "C,0,"]
+const plain_bands: List<Text> = ["from,increment", "0,5", "100,10", "500,50"]
+
+// Puts a note on each line, just as it's written, as the cell at `column` or else the last.
+fn with_notes(lines: [Text], column: Int, notes: [Str], line_break: Str) -> Text {
+  var text = ""
+  for index, line in lines {
+    var cells = line.split(',').list()
+    cells.insert(min(column, cells.size), notes[index])
+    text.add("{cells.join(",")}\n")
+  }
+
+  text.replace("\n", line_break)
+}
+
+// Expects the notes to make no difference to any file that's read, and counts the refusals.
+fn refusals_with(notes: [Str], column: Int, line_break: Str) -> Int {
+  var refusals = 0
+  {
+    book = read_bids(with_notes(plain_bids, column, notes, line_break), read_lots(lots))
+    expect book == read_bids(plain_bids.join("\n"), read_lots(lots))
+  } catch Invalid(_) {
+    refusals += 1
+  }
+
+  {
+    book = read_lots(with_notes(plain_lots, column, notes, line_break))
+    expect book == read_lots(plain_lots.join("\n"))
+  } catch Invalid(_) {
+    refusals += 1
+  }
+
+  {
+    increments = read_increments(with_notes(plain_bands, column, notes, line_break))
+    expect increments == read_increments(plain_bands.join("\n"))
+  } catch Invalid(_) {
+    refusals += 1
+  }
+
+  refusals
+}
+
+test "whatever quotes and line breaks its notes have, a file is refused or means the same" {
+  (column, line_break) = (each(0..=4), each("\n", "\r\n"))
+  scraps = [
+    "",
+    "\"",
+    "12\"",
+    "\"as before, by phone",
+    "\"\n",
+    "\n\"",
+    "\"a\nb",
+    "a\nb\"",
+    "\"a\nb\"",
+  ]
+  for heading in ["note", "\"note", "\"our\nnote"] {
+    for first in scraps {
+      for second in scraps {
+        for third in scraps {
+          _ = refusals_with([heading, first, second, third], column, line_break)
+        }
+      }
+    }
+  }
+}
+
+table Phrase | words: Str {
+  word       | "signed"
+  size       | "30 x 40 cm"
+  quote      | "\"\"Ming\"\""
+  comma      | ", "
+  commas     | ",,,"
+  line_break | " \n"
+}
+
+test "a quoted note or heading with no bare number in it is always accepted" (
+  phrases: [List<Phrase>; 4],
+) {
+  notes = phrases.map(note => "\"{note.map(phrase => phrase.words).join("")}\"")
+  expect refusals_with(notes.map(note => note[..]), each(0..=4), each("\n", "\r\n")) == 0
 }
