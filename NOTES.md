@@ -47,8 +47,9 @@
 - A bid on an unlisted lot, a lot that's listed twice and a band that's listed twice are refused.
 - Column names ignore case, and extra columns are ignored. The `reserve` column has to be there even
   if it's empty, so that a misspelled header can't sell a lot below its reserve.
-- A quoted cell may run over several lines. But it's refused if the lines on which it starts and
-  ends each have enough commas for a whole row, since that's how two stray quotes would hide a bid.
+- A quoted cell may run over several lines. But it's refused if one of them could be another row,
+  since that's how two stray quotes would hide a bid. Such a line has a number with no letters, and
+  enough commas around it to be the `maximum`, `opening` or `increment`.
 - A point is always the decimal mark, so `1.500` is one and a half. An amount is refused, and never
   rounded, if it's finer than a hundredth or above 92,233,720,368,547,758.07.
 - Times are compared to the nanosecond. There's no closing time, so every listed bid counts.

@@ -8,6 +8,7 @@ import ./bids { Bid }
 import ./increments { Band, Increments }
 import ./money { Money, PositiveMoney }
 import ./names
+import ./stray_quotes { header_hides_rows, hides_rows }
 
 // What's wrong with the text, in words for the person who keeps it.
 pub data Invalid { message: Text }
@@ -15,6 +16,8 @@ pub data Invalid { message: Text }
 pub Invalid is Shown {
   fn text(self) -> Text { @message }
 }
+
+const hidden_rows = "a quoted cell seems to hold other rows"
 
 // Names are printed in the results, where a line break could forge another lot's result.
 type Name = Text where is_printable(it), "can't be blank or hold control characters"
@@ -45,7 +48,7 @@ pub fn read_increments(text: Str) -> Increments fails Invalid {
   }
 
   var bands = List<Band>(), reader = read_header<BandRow>(text)
-  while next_row<BandRow>(edit reader) is some(row) {
+  while next_row<BandRow>(edit reader, "increment") is some(row) {
     invariant bands.size + rows_left(reader) == row_count(text)
     invariant every csv.Reader.decode<BandRow> returned seen {
       bands.has(Band { from: seen.from, increment: seen.increment })
@@ -71,7 +74,7 @@ pub fn read_lots(text: Str) -> BidBook fails Invalid {
   }
 
   var book = BidBook.new(), reader = read_header<LotRow>(text)
-  while next_row<LotRow>(edit reader) is some(row) {
+  while next_row<LotRow>(edit reader, "opening") is some(row) {
     invariant book.lot_count() + rows_left(reader) == row_count(text) and book.bid_count() == 0
 
     terms = Terms { opening: row.opening, reserve: row.reserve else 0 }
@@ -96,7 +99,7 @@ pub fn read_bids(text: Str, take book: BidBook) -> BidBook fails Invalid {
   }
 
   var reader = read_header<BidRow>(text)
-  while next_row<BidRow>(edit reader) is some(row) {
+  while next_row<BidRow>(edit reader, "maximum") is some(row) {
     invariant book.bid_count() + rows_left(reader) == (old book).bid_count() + row_count(text)
     invariant book.extends(old book)
 
@@ -113,7 +116,7 @@ fn read_header<Row: csv.Csv>(text: Str) -> csv.Reader fails Invalid {
 
   var reader = csv.named_reader(text, ',') catch e { fail Invalid { message: "{e}" } }
   columns = csv.column_names<Row>()
-  check_quotes(reader.names, columns.size, reader.line)
+  if header_hides_rows(reader.names, columns.size) { fail invalid_at(reader.line, hidden_rows) }
   reader.rename_columns(name => name.trim().lower_ascii()) catch e {
     fail Invalid { message: "{e}" }
   }
@@ -128,26 +131,14 @@ fn read_header<Row: csv.Csv>(text: Str) -> csv.Reader fails Invalid {
   reader
 }
 
-// Returns none at the end of the text.
-fn next_row<Row: csv.Csv + Owned>(edit reader: csv.Reader) -> Row? fails Invalid {
+// Returns none at the end of the text. `amount` names a column in which every row has an amount.
+fn next_row<Row: csv.Csv + Owned>(edit reader: csv.Reader, amount: Str) -> Row? fails Invalid {
   has_row = reader.next() catch e { fail Invalid { message: "{e}" } }
   if not has_row { return none }
-  check_quotes(reader.row, reader.names.size, reader.line)
+  amount_at = reader.names.find(amount) else panic("read_header found every column")
+  if hides_rows(reader.row, amount_at) { fail invalid_at(reader.line, hidden_rows) }
   reader.decode<Row>(csv.RecordOptions { trim_cells: true }) catch e {
     fail Invalid { message: "{e}" }
-  }
-}
-
-// Two stray quotes, such as ditto marks in a column of notes, are valid CSV for a single cell that
-// takes in the rows between them. So this refuses a cell that starts on one line and ends on
-// another, if each of those lines has enough commas for a row of `width` cells.
-fn check_quotes(row: [Text], width: Int, line: Int) fails Invalid {
-  for column, cell in row {
-    (first, some(rest)) = cell.cut('\n') else continue
-    last = rest.cut_last('\n').1 else rest
-    if column + 1 + first.count(",") >= width and last.count(",") + row.size - column >= width {
-      fail invalid_at(line, "a quoted cell seems to hold other rows")
-    }
   }
 }
 

@@ -144,6 +144,13 @@ test "a stray quote can't give one bidder another's maximum" {
   ) == "a quoted cell seems to hold other rows, on line 2"
 }
 
+test "a swallowed row is noticed even if it has a slip of its own" {
+  row = each("1,Bob,£400,{noon}", "1,Bob,1,400,{noon}", "1,Ng, Bob,400,{noon}", "1,Bob,400,")
+  end = each("\n", "\r")
+  expect bids_refusal("lot,bidder,maximum,placed,note\n1,Ann,300,{noon},\"{end}{row},\"")
+    == "a quoted cell seems to hold other rows, on line 2"
+}
+
 test "a stray quote in the header can't swallow a row" {
   row = each("1,Ann,300,{noon},12\"", "1\",Ann,300,{noon},ok")
   expect bids_refusal("lot,bidder,maximum,placed,\"note\n{row}\n")
