@@ -24,6 +24,10 @@ test "of two maximums at the same instant, the lower stands" {
   expect_standing([bid("Ann", 100, 1), bid("Ann", 200, 1)], bid("Ann", 100, 1))
 }
 
+test "a higher maximum that never stood doesn't cost a repeated one its time" {
+  expect_standing([bid("Ann", 200, 1), bid("Ann", 200, 3), bid("Ann", 300, 3)], bid("Ann", 200, 1))
+}
+
 test "one bidder's revision leaves the others alone" {
   standing = standing_by_bidder([bid("Ann", 100, 1), bid("Bob", 150, 2), bid("Ann", 200, 3)])
   expect standing == Map.of_pairs([("Ann", bid("Ann", 200, 3)), ("Bob", bid("Bob", 150, 2))])
