@@ -91,7 +91,9 @@ data Offer { bidder: Bidder, maximum: Small, second: Second }
 fn model_current(offers: [Offer], bidder: Bidder) -> Offer? {
   own = offers.filter(offer => offer.bidder == bidder)
   var current = try own.max_by(offer => (offer.second, -offer.maximum))
-  for offer in reverse own.sorted_by(offer => (offer.second, -offer.maximum)) {
+  for second in reverse 0..current.second {
+    said = own.filter(offer => offer.second == second)
+    offer = said.min_by(offer => offer.maximum) else continue
     if offer.maximum != current.maximum { break }
     current = offer
   }
@@ -142,6 +144,17 @@ test "the winner, the price and the reason match a simple model" (
   reserve: Small,
 ) {
   expect settle_offers(offers, opening, reserve) == model_outcome(offers, opening, reserve)
+}
+
+test "a repeat changes nothing, even beside a higher maximum at the same instant" (
+  offers: List<Offer>,
+  bidder: Bidder,
+  extra: Small,
+) {
+  current = model_current(offers, bidder) else return
+  repeat = Offer { ..current, second: 3 }
+  higher = Offer { ..repeat, maximum: max(repeat.maximum, extra) }
+  expect settle_offers(offers + [repeat, higher], 0, 0) == settle_offers(offers, 0, 0)
 }
 
 // Random offers seldom hit a three-way tie or an exact increment, so this tries them all.

@@ -5,18 +5,15 @@ import ./money { PositiveMoney }
 // Two bids are from the same person if `bidder` is exactly the same.
 pub data Bid { bidder: Text, maximum: PositiveMoney, placed: Timestamp }
 
-// A bidder's later maximum replaces their earlier one, whether it's higher or lower. Repeating a
-// maximum replaces nothing, so it doesn't cost them their place in a tie. Of two at the same
-// instant, the lower is the only one that they surely agreed to pay.
-pub spec fn replaces(newer: Bid, older: Bid) -> Bool {
-  newer.bidder == older.bidder
-    and newer.maximum != older.maximum
-    and (newer.placed > older.placed
-      or (newer.placed == older.placed and newer.maximum < older.maximum))
-}
-
+// A bid stands if its maximum is what the bidder has said at every instant since. So a later
+// maximum replaces it, whether that's higher or lower, and a repeat doesn't. Of two at the same
+// instant only the lower counts, as it's the only one that they surely agreed to pay.
 pub spec fn stands(bid: Bid, bids: [Bid]) -> Bool {
-  bids.has(bid) and every other in bids { not replaces(other, bid) }
+  bids.has(bid) and every other in bids {
+    if other.bidder == bid.bidder and other.placed >= bid.placed {
+      other.maximum >= bid.maximum and bids.has(Bid { ..bid, placed: other.placed })
+    }
+  }
 }
 
 // Returns each bidder's current maximum, as the earliest of their bids that hasn't been replaced.
