@@ -32,7 +32,8 @@
 
 ## Other rules that a user would notice
 
-- If a bidder leaves two different maximums on a lot at the same instant, the lower one stands.
+- If a bidder leaves two different maximums on a lot at the same instant, the lower one stands, and
+  the higher has no effect at all.
 - A bid can't be withdrawn, other than by removing its rows. A maximum or an increment of 0 is
   refused, but an opening price may be 0.
 - The reserve may be below the opening price, and then has no effect.

@@ -27,7 +27,7 @@ pub fn standing_by_bidder(bids: [Bid]) -> Map<Text, Bid> {
   }
 
   var standing = Map<Text, Bid>()
-  history = bids.sorted_by(bid => (bid.placed, -bid.maximum))
+  history = bids.sorted_by(bid => (bid.placed, bid.bidder[..], bid.maximum))
   for at, bid in history {
     invariant every bidder, kept in standing {
       kept.bidder == bidder and stands(kept, history[..at])
@@ -40,9 +40,23 @@ pub fn standing_by_bidder(bids: [Bid]) -> Map<Text, Bid> {
       }
     }
 
+    // A bidder's lowest maximum at an instant comes first, and overrules the rest.
+    is_overruled =
+      at > 0 and history[at - 1].bidder == bid.bidder and history[at - 1].placed == bid.placed
     is_repeat = standing.get(bid.bidder) is some(current) and current.maximum == bid.maximum
-    if not is_repeat { standing[bid.bidder] = bid }
+    if not is_overruled and not is_repeat { standing[bid.bidder] = bid }
+  }
+
+  prove every bid in bids { stands(bid, history) == stands(bid, bids) } by {
+    stands_in_any_order(bid, history, bids)
+    stands_in_any_order(bid, bids, history)
   }
 
   standing
+}
+
+proof fn stands_in_any_order(bid: Bid, bids: [Bid], shuffled: [Bid]) {
+  require is_permutation(bids, shuffled)
+
+  claim if stands(bid, bids) { stands(bid, shuffled) }
 }
