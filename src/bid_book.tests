@@ -35,3 +35,18 @@ test "a name that looks like another bidder's on that lot is refused, and change
   expect book.add_bid("1", bid("Ann Lee", 400, 2)) succeeds
   expect book.add_bid("2", bid(name, 400, 2)) succeeds
 }
+
+test "a name in capitals, or typed on another keyboard, can't bid against its owner" {
+  (name, other) = each(
+    ("Yılmaz", "YILMAZ"),
+    ("Ali", "ALİ"),
+    ("O'Neil", "O´Neil"),
+    ("O'Neil", "O`Neil"),
+    ("Bob \"Rob\" Ng", "Bob “Rob” Ng"),
+  )
+
+  var book = BidBook.new()
+  book.add_lot("1", Terms { opening: 100 })
+  book.add_bid("1", bid(name, 300, 1))
+  expect book.add_bid("1", bid(other, 400, 2)) fails :lookalike_bidder(_, _)
+}
