@@ -1,5 +1,17 @@
 fn look_alike(a: Str, b: Str) -> Bool { appearance(a) == appearance(b) }
 
+fn chars_with(property: Str) -> List<Char> {
+  ranges = unicode.property_ranges(property) else panic("Unicode has that property")
+  var chars = List<Char>()
+  for range in ranges.chunks(2) {
+    for code in range[0]..=range[1] {
+      chars.push(Char.of(u32(code)) else panic("it's a character"))
+    }
+  }
+
+  chars
+}
+
 test "case, and how an accent is encoded, make no difference" {
   expect look_alike("Zoë", each("zoë", "ZOË", "Zoe\u{308}"))
   expect look_alike("Strauß", "STRAUSS")
@@ -11,6 +23,21 @@ test "every character looks like its other case, and like its other encodings" {
     if unicode.name_key("{c}") != "{c}" or unicode.nfd("{c}") != "{c}" {
       expect look_alike("{c}", unicode.name_key("{c}")) and look_alike("{c}", unicode.nfd("{c}"))
     }
+  }
+}
+
+test "every letter looks like its capital, in Turkish too" {
+  for c in chars_with("Cased") {
+    expect look_alike("{c}", unicode.upper("{c}")) and look_alike("{c}", unicode.lower("{c}"))
+  }
+
+  expect look_alike("ı", "I") and look_alike("i", "İ")
+}
+
+test "every dash and quotation mark that Unicode lists looks like a plain one" {
+  for c in chars_with("Dash") { expect look_alike("a{c}b", "a-b") }
+  for c in chars_with("Quotation_Mark") {
+    expect look_alike("a{c}b", "a'b") or look_alike("a{c}b", "a\"b")
   }
 }
 
@@ -28,6 +55,7 @@ test "an invisible character makes no difference, wherever it is" {
 test "the form of a letter or a mark makes no difference" {
   expect look_alike("Fifi", each("Fi\u{fb01}", "\u{ff26}\u{ff49}fi", "\u{1d405}ifi"))
   expect look_alike("O'Neil", each("O\u{2018}Neil", "O\u{2019}Neil", "O\u{2bc}Neil"))
+  expect look_alike("O'Neil", "O{each("`", "´", "\u{2b9}", "\u{2bb}", "\u{2032}", "\u{a78c}")}Neil")
   expect look_alike("Lee-Ng", each("Lee\u{2011}Ng", "Lee\u{2013}Ng", "Lee\u{2212}Ng"))
 }
 
@@ -51,4 +79,13 @@ test "a name with nothing to see is blank" {
 
 test "a name looks like itself with more spaces or with something invisible added" (name: Text) {
   expect look_alike(name, " {name.replace(" ", "  ")}\u{200b}")
+}
+
+test "an invisible character makes no difference between any two accents" {
+  accents = chars_with("Mn").first_items(112)
+  for first in accents {
+    for second in accents {
+      expect look_alike("e{first}{second}", "e{first}\u{200b}{second}")
+    }
+  }
 }
