@@ -42,8 +42,9 @@
   and refuses a name that holds control characters, or has nothing visible in it.
 - A `BidBook`, and so the command, refuses two bidders on one lot whose names look the same, since
   they may be one person. Such names differ only in case, in the kind or number of spaces, in
-  invisible characters, in how an accent is encoded, in the style of a letter, an apostrophe or a
-  dash, or in a common Cyrillic or Greek twin of a Latin letter. `Zoe` and `Zoë` are two people, and
+  invisible characters, in how an accent is encoded, in the style of a letter, an apostrophe, a
+  quotation mark or a dash, or in a common Cyrillic or Greek twin of a Latin letter. The Turkish `ı`
+  and `İ` count as `i`, since `SILA` could be `Sıla` or `Sila`. `Zoe` and `Zoë` are two people, and
   so are `Li An` and `Lian`. `settle` by itself takes each name as it's given.
 - A bid on an unlisted lot, a lot that's listed twice and a band that's listed twice are refused.
 - Column names ignore case, and extra columns are ignored. The `reserve` column has to be there even

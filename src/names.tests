@@ -67,7 +67,8 @@ test "Cyrillic and Greek letters are matched with the Latin ones that they look 
 
 test "names that a reader can tell apart stay apart" {
   names = [
-    "Zoe", "Zoë", "Zoé", "Li An", "Lian", "Li-An", "1 23", "12 3", "Иван", "Иванна", "李", "林",
+    "Zoe", "Zoë", "Zoé", "Zoė", "Ali", "Alí", "Li An", "Lian", "Li-An", "1 23", "12 3", "Иван",
+    "Иванна", "李", "林",
   ]
   expect Set.of(names.map(name => appearance(name))).size == names.size
 }
