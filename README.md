@@ -38,15 +38,13 @@ can't be read as text, and 3 means that output was lost.
 
 ## The library
 
-Import the modules in src/ by their paths. They do no input or output. This is
-[example/demo.stet](example/demo.stet):
+The library does no input or output. To use it in another project, run
+`stet add DIR house/absentee` there, where DIR is this folder, and write `import house/absentee`.
+Inside this project that's `import absentee`, as in [example/demo.stet](example/demo.stet):
 
 ```stet
+import absentee { Band, Bid, Increments, Terms, explain, settle }
 import time { Timestamp }
-import ../src/auction { Terms, settle }
-import ../src/bids { Bid }
-import ../src/explain { explain }
-import ../src/increments { Band, Increments }
 
 fn main() {
   increments = Increments.new([Band { from: 0, increment: 5 }, Band { from: 100, increment: 10 }])
@@ -60,14 +58,13 @@ fn main() {
 }
 ```
 
-| Module | What it gives |
+| [absentee.stet](absentee.stet) gives | For |
 |-|-|
-| auction | `settle`, for one lot. Its `Outcome` is `:sold`, with the winner, the price and a reason, or `:unsold` with a reason. |
-| bids, increments, money | `Bid`, the `Increments` table and the types of amounts |
-| explain | An outcome in words |
-| bid_book | `BidBook`, for a sale of many lots: `add_lot`, `add_bid` and `results` |
-| names | `appearance`, the key by which a `BidBook` finds names that look the same |
-| sale_csv | `read_increments`, `read_lots` and `read_bids`, for the files above |
+| `settle` | One lot. Its `Outcome` is `:sold`, with the winner, the price and a reason, or `:unsold` with a reason. |
+| `Terms`, `Bid`, `Increments`, `Money` | A lot's opening price and reserve, a bid, the table and an amount |
+| `explain` | An outcome in words |
+| `BidBook` | A sale of many lots: `add_lot`, `add_bid` and `results` |
+| `read_increments`, `read_lots`, `read_bids` | The files above |
 
 ## What's proved, and what's only tested
 

@@ -1,8 +1,5 @@
+import absentee { Band, Bid, Increments, Terms, explain, settle }
 import time { Timestamp }
-import ../src/auction { Terms, settle }
-import ../src/bids { Bid }
-import ../src/explain { explain }
-import ../src/increments { Band, Increments }
 
 fn main() {
   increments = Increments.new([Band { from: 0, increment: 5 }, Band { from: 100, increment: 10 }])

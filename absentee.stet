@@ -1,0 +1,54 @@
+// Settles auction lots from secret maximum bids, a reserve price and a table of increments.
+//
+// This is all that another project sees. The code and its claims are in the modules in src/.
+pub module
+
+import ./src/auction
+import ./src/bid_book
+import ./src/bids
+import ./src/explain as words
+import ./src/increments as bands
+import ./src/money
+import ./src/sale_csv
+
+pub type Amount = money.Amount
+pub type Money = money.Money
+pub type PositiveMoney = money.PositiveMoney
+
+pub type Band = bands.Band
+pub type Increments = bands.Increments
+pub type TableProblem = bands.TableProblem
+
+pub type Bid = bids.Bid
+pub type Terms = auction.Terms
+pub type Outcome = auction.Outcome
+pub type Sale = auction.Sale
+pub type PriceReason = auction.PriceReason
+pub type Step = auction.Step
+pub type UnsoldReason = auction.UnsoldReason
+
+pub type BidBook = bid_book.BidBook
+pub type LotResult = bid_book.LotResult
+pub type LotProblem = bid_book.LotProblem
+
+pub type Invalid = sale_csv.Invalid
+
+// Settles one lot. `all_bids` may be in any order, and include those that were later revised.
+pub fn settle(terms: Terms, increments: Increments, all_bids: [Bid]) -> Outcome {
+  auction.settle(terms, increments, all_bids)
+}
+
+// Puts an outcome into words, such as "unsold (no bids)".
+pub fn explain(outcome: Outcome) -> Text { words.explain(outcome) }
+
+// Reads CSV with the columns from and increment.
+pub fn read_increments(text: Str) -> Increments fails Invalid { sale_csv.read_increments(text) }
+
+// Reads CSV with the columns lot, opening and reserve.
+pub fn read_lots(text: Str) -> BidBook fails Invalid { sale_csv.read_lots(text) }
+
+// Reads CSV with the columns lot, bidder, maximum and placed. Returns the book with those bids
+// added.
+pub fn read_bids(text: Str, take book: BidBook) -> BidBook fails Invalid {
+  sale_csv.read_bids(text, book)
+}
