@@ -13,7 +13,16 @@
   holds the runner-up's maximum. The price isn't rounded to a multiple of the increment.
 - **What makes two bids the same person's?** The files have only a name. Here two names that look
   the same on one lot stop the sale until the house makes them equal or plainly different. `Ann Lee`
-  and `A. Lee` still bid against each other, so a client number in `bidder` would be safer.
+  and `A. Lee` still bid against each other. So do `Νίκος` and `ΝΙΚΟΣ`, whose capitals drop the
+  accent, and `007` and `7`. A client number in `bidder`, always written one way, would be safer.
+- **Should `1.500` be refused?** Here a point is always the decimal mark, so it's one and a half. If
+  a clerk meant 1500, the bid loses or the lot sells below its reserve, with no warning. Refusing a
+  third decimal place would stop that, but also an export that writes `100.000` for 100.
+- **Should a file have to end with a line break?** Here it needn't, as CSV allows. So a lots file
+  that's cut off inside its last reserve, as from `3000` to `30`, sells that lot too cheaply.
+- **Should two listed lots be allowed to look alike?** Here `12A` and `12a` are two lots, and so are
+  two that differ by an invisible character. If they're one item, it's sold twice. They could be
+  refused, as bidders' names are.
 
 ## Rules that must always hold
 
@@ -47,11 +56,13 @@
   and `İ` count as `i`, since `SILA` could be `Sıla` or `Sila`. `Zoe` and `Zoë` are two people, and
   so are `Li An` and `Lian`. `settle` by itself takes each name as it's given.
 - A bid on an unlisted lot, a lot that's listed twice and a band that's listed twice are refused.
-- Column names ignore case, and extra columns are ignored. The `reserve` column has to be there even
-  if it's empty, so that a misspelled header can't sell a lot below its reserve.
+- Column names ignore case, and extra columns are ignored. But no two columns, even extra ones, may
+  have the same name. The `reserve` column has to be there even if it's empty, so that a misspelled
+  header can't sell a lot below its reserve.
+- An empty line is skipped, but a row of empty cells, such as `,,,`, is refused.
 - A quoted cell may run over several lines. But it's refused if one of them could be another row,
   since that's how two stray quotes would hide a bid. Such a line has a number with no letters, and
   enough commas around it to be the `maximum`, `opening` or `increment`.
-- A point is always the decimal mark, so `1.500` is one and a half. An amount is refused, and never
-  rounded, if it's finer than a hundredth or above 92,233,720,368,547,758.07.
+- An amount is refused, and never rounded, if it's finer than a hundredth or above
+  92,233,720,368,547,758.07.
 - Times are compared to the nanosecond. There's no closing time, so every listed bid counts.

@@ -85,7 +85,7 @@ that stands after revisions.
 - A table of increments is accepted exactly when it puts every price in one band.
 - A `BidBook` keeps every bid that it accepts, and settles each lot from that lot's own bids. It
   refuses a bid only if the lot isn't listed, or if the name looks like another bidder's on that
-  lot. No lot in it ever has two bidders whose names `names.appearance` finds alike.
+  lot. No lot in it ever has two bidders whose names it finds alike.
 - When a file is accepted, it adds exactly as many bands, lots or bids as it has CSV rows. Each row
   that was decoded is there with its values unchanged, and reading bids loses none of the earlier
   ones.
@@ -108,16 +108,18 @@ An `Outcome` keeps the sale's secrets. It's proved to stay exactly the same if y
 - **Turning a row's cells into names, amounts and times, and accepting a valid file.** Generated
   sales are written in many layouts, and have to read back exactly.
 - **Noticing a damaged file.** Sample files with a slip at each place, or any pair of stray quotes,
-  have to be refused or give the bid that's on each line. Nothing can notice a file that's cut off
-  between rows, or a slip that leaves another valid amount.
+  have to be refused or give the bid that's on each line. Quotes and line breaks in a column of
+  notes have to be refused or change nothing. These go unnoticed: a file that's cut off between rows
+  or inside its last cell, a slip that leaves another valid amount, and a row between two stray
+  quotes whose own amount is also missing or has letters in it.
 - **The wording, and the command's output and exit codes.** The proofs stop at the `Outcome`. For
   generated sales, the command has to print what the library says. For pairs of sales that differ
   only in a secret, it has to print the same, even in a refusal. Nothing covers how long it takes.
 
-The tests also compare whole outcomes with a simple model, run both examples on this page, and run
-400,000 bids through the built command.
+The tests also compare whole outcomes with a simple model, run both examples on this page, call the
+library from another project, and run 400,000 bids through the built command.
 
 ### Checked as it runs
 
 Amounts are tested against their ranges when they're made, and a name from a file is tested for
-being blank or holding control characters.
+being blank or holding control characters. A name that's passed straight to the library isn't.
