@@ -170,3 +170,35 @@ test "a refusal doesn't depend on the maximums or the reserve" with scenarios {
     )
   })
 }
+
+test "a reserve written 1.500 isn't taken for 1.50" with scenarios {
+  with_tool(() => {
+    expect run_lot("1.500", ["Ann,900"]) == CommandResult {
+      exit_code: 1,
+      stderr: "absentee: lots.csv: reserve: must be a number with at most 2 decimal places, on line 2\n",
+    }
+
+    expect run_lot("1500", ["Ann,900"])
+      == CommandResult { stdout: "Lot 1: unsold (no maximum reached the reserve)\n" }
+  })
+}
+
+test "a maximum or an increment can't have a third decimal place, even a zero" with scenarios {
+  reason = "must be a number with at most 2 decimal places"
+  with_tool(() => {
+    expect run_lot("", ["Ann,1500.5", "Bob,200.25"]) == CommandResult {
+      stdout: "Lot 1: sold to Ann for 210.25 (one increment of 10.00 above the runner-up's 200.25)\n",
+    }
+
+    expect run_lot("", ["Ann,1500.5", "Bob,200.250"]) == CommandResult {
+      exit_code: 1,
+      stderr: "absentee: bids.csv: maximum: {reason}, on line 3\n",
+    }
+
+    write_file("increments.csv", "from,increment\n0,10.0000\n")
+    expect run_lot("", ["Ann,1500.5", "Bob,200.25"]) == CommandResult {
+      exit_code: 1,
+      stderr: "absentee: increments.csv: increment: {reason}, on line 2\n",
+    }
+  })
+}
