@@ -37,6 +37,16 @@ pub spec fn row_count(text: Str) -> Int {
 
 spec fn rows_left(reader: csv.Reader) -> Int { csv.table_of(reader.remaining(), ',').size }
 
+// The current row's cell in that column has a point with three digits after it.
+spec fn has_third_place(reader: csv.Reader, column: Str) -> Bool {
+  reader.get(column) is some(cell) and any at in 3..cell.size {
+    cell[at - 3] == '.'
+      and cell[at - 2].is_digit()
+      and cell[at - 1].is_digit()
+      and cell[at].is_digit()
+  }
+}
+
 // The columns are from and increment.
 pub fn read_increments(text: Str) -> Increments fails Invalid {
   // Every row becomes one band.
@@ -44,6 +54,13 @@ pub fn read_increments(text: Str) -> Increments fails Invalid {
   claim if succeeds {
     every csv.Reader.decode<BandRow> returned row {
       result.bands.has(Band { from: row.from, increment: row.increment })
+    }
+  }
+
+  // No amount has more than two digits after its point.
+  claim if succeeds {
+    every csv.Reader.decode<BandRow>(source) returned _ {
+      not has_third_place(source, "from") and not has_third_place(source, "increment")
     }
   }
 
@@ -73,6 +90,13 @@ pub fn read_lots(text: Str) -> BidBook fails Invalid {
     }
   }
 
+  // No amount has more than two digits after its point.
+  claim if succeeds {
+    every csv.Reader.decode<LotRow>(source) returned _ {
+      not has_third_place(source, "opening") and not has_third_place(source, "reserve")
+    }
+  }
+
   var book = BidBook.new(), reader = read_header<LotRow>(text)
   while next_row<LotRow>(edit reader, "opening") is some(row) {
     invariant book.lot_count() + rows_left(reader) == row_count(text) and book.bid_count() == 0
@@ -96,6 +120,11 @@ pub fn read_bids(text: Str, take book: BidBook) -> BidBook fails Invalid {
     every csv.Reader.decode<BidRow> returned row {
       result.has_bid(row.lot, Bid { bidder: row.bidder, maximum: row.maximum, placed: row.placed })
     }
+  }
+
+  // No amount has more than two digits after its point.
+  claim if succeeds {
+    every csv.Reader.decode<BidRow>(source) returned _ { not has_third_place(source, "maximum") }
   }
 
   var reader = read_header<BidRow>(text)

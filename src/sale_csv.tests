@@ -58,6 +58,31 @@ test "a maximum is never rounded or guessed" {
     == "maximum: must be a number with at most 2 decimal places, on line 2"
 }
 
+type Digit = Int where 0 <= it <= 9
+
+test "an amount in any column is accepted exactly when it has at most two digits after its point" (
+  whole: u16,
+  digits: List<Digit>,
+) {
+  fraction =
+    digits.first_items(each(0..=2)).map(digit => "{digit}").join("") + "0".repeat(each(0..=4))
+  number = "{Int(whole) + 1}.{fraction}"
+  cell = each(number, " +{number}\t", "\"{number}\"")
+
+  // Only amounts are held to this, and not names, notes or times.
+  rest = "1.500,2027-01-05T12:00:00.000Z,1.500"
+  for (column, answer) in [
+    ("from", increments_refusal("from,increment\n0,5\n{cell},10")),
+    ("increment", increments_refusal("from,increment\n0,5\n100,{cell}")),
+    ("opening", lots_refusal("lot,opening,reserve\n1,5,\n1.500,{cell},")),
+    ("reserve", lots_refusal("LOT,OPENING, RESERVE\n1,5,\n1.500,5,{cell}")),
+    ("maximum", bids_refusal("lot,maximum,bidder,placed,note\n1,5,{rest}\n1,{cell},{rest}")),
+  ] {
+    too_fine = "{column}: must be a number with at most 2 decimal places, on line 3"
+    expect answer == if fraction.size <= 2 { "accepted" } else { too_fine }
+  }
+}
+
 test "amounts have to be in range" {
   expect bids_refusal("{header}1,Ann,{each(0, -5)},{noon}")
     == "maximum: must be more than 0, on line 2"
