@@ -15,9 +15,6 @@
   the same on one lot stop the sale until the house makes them equal or plainly different. `Ann Lee`
   and `A. Lee` still bid against each other. So do `Νίκος` and `ΝΙΚΟΣ`, whose capitals drop the
   accent, and `007` and `7`. A client number in `bidder`, always written one way, would be safer.
-- **Should `1.500` be refused?** Here a point is always the decimal mark, so it's one and a half. If
-  a clerk meant 1500, the bid loses or the lot sells below its reserve, with no warning. Refusing a
-  third decimal place would stop that, but also an export that writes `100.000` for 100.
 - **Should a file have to end with a line break?** Here it needn't, as CSV allows. So a lots file
   that's cut off inside its last reserve, as from `3000` to `30`, sells that lot too cheaply.
 - **Should two listed lots be allowed to look alike?** Here `12A` and `12a` are two lots, and so are
@@ -38,6 +35,7 @@
 8. A result never names a loser, and gives the winner's maximum or the reserve only when that's the
    price. It may give the runner-up's maximum.
 9. The reason that's given for a result is true.
+10. No amount with more than two digits after its point is accepted from a file.
 
 ## Other rules that a user would notice
 
@@ -63,6 +61,5 @@
 - A quoted cell may run over several lines. But it's refused if one of them could be another row,
   since that's how two stray quotes would hide a bid. Such a line has a number with no letters, and
   enough commas around it to be the `maximum`, `opening` or `increment`.
-- An amount is refused, and never rounded, if it's finer than a hundredth or above
-  92,233,720,368,547,758.07.
+- An amount is refused, and never rounded, if it's above 92,233,720,368,547,758.07.
 - Times are compared to the nanosecond. There's no closing time, so every listed bid counts.

@@ -30,7 +30,8 @@ Each file is UTF-8 CSV with a header row. Rows and columns may come in any order
 | Lots | `lot`, `opening`, `reserve` | An empty `reserve` means none. Results follow this file's order. |
 | Increments | `from`, `increment` | A band runs from `from` up to the next band. The lowest starts from 0. |
 
-Amounts are exact to two decimal places, and are written like `1500` or `1500.25`.
+Amounts are exact to two decimal places, and are written like `1500` or `1500.25`. A third digit
+after the point is refused even if it's a zero, since `1.500` may have been meant as 1500.
 
 The command exits with 0 once every lot is settled, sold or not. It exits with 1 if a file's contents
 are invalid, and then says why and settles nothing. 2 means a wrong command line, or a file that
@@ -89,6 +90,7 @@ that stands after revisions.
 - When a file is accepted, it adds exactly as many bands, lots or bids as it has CSV rows. Each row
   that was decoded is there with its values unchanged, and reading bids loses none of the earlier
   ones.
+- No amount that's decoded from an accepted file has more than two digits after its point.
 - Settling a lot never panics or overflows, however large the amounts.
 
 An `Outcome` keeps the sale's secrets. It's proved to stay exactly the same if you change:

@@ -18,6 +18,7 @@ pub Invalid is Shown {
 }
 
 const hidden_rows = "a quoted cell seems to hold other rows"
+const too_many_places = "must be a number with at most 2 decimal places"
 
 // Names are printed in the results, where a line break could forge another lot's result.
 type Name = Text where is_printable(it), "can't be blank or hold control characters"
@@ -37,14 +38,22 @@ pub spec fn row_count(text: Str) -> Int {
 
 spec fn rows_left(reader: csv.Reader) -> Int { csv.table_of(reader.remaining(), ',').size }
 
-// The current row's cell in that column has a point with three digits after it.
-spec fn has_third_place(reader: csv.Reader, column: Str) -> Bool {
-  reader.get(column) is some(cell) and any at in 3..cell.size {
-    cell[at - 3] == '.'
-      and cell[at - 2].is_digit()
-      and cell[at - 1].is_digit()
-      and cell[at].is_digit()
+// The cell has a point with three digits after it.
+spec fn has_third_place(cell: [u8]) -> Bool {
+  opaque
+
+  any at in 0..cell.size - 3 {
+    cell[at] == '.'
+      and cell[at + 1].is_digit()
+      and cell[at + 2].is_digit()
+      and cell[at + 3].is_digit()
   }
+}
+
+spec fn fits_two_places(reader: csv.Reader, column: Str) -> Bool {
+  opaque
+
+  reader.get(column) is some(cell) and not has_third_place(cell)
 }
 
 // The columns are from and increment.
@@ -60,15 +69,19 @@ pub fn read_increments(text: Str) -> Increments fails Invalid {
   // No amount has more than two digits after its point.
   claim if succeeds {
     every csv.Reader.decode<BandRow>(source) returned _ {
-      not has_third_place(source, "from") and not has_third_place(source, "increment")
+      fits_two_places(source, "from") and fits_two_places(source, "increment")
     }
   }
 
   var bands = List<Band>(), reader = read_header<BandRow>(text)
-  while next_row<BandRow>(edit reader, "increment") is some(row) {
+  while next_row<BandRow>(edit reader, ["increment", "from"]) is some(row) {
     invariant bands.size + rows_left(reader) == row_count(text)
     invariant every csv.Reader.decode<BandRow> returned seen {
       bands.has(Band { from: seen.from, increment: seen.increment })
+    }
+
+    invariant every csv.Reader.decode<BandRow>(source) returned _ {
+      fits_two_places(source, "from") and fits_two_places(source, "increment")
     }
 
     bands.push(Band { from: row.from, increment: row.increment })
@@ -93,13 +106,16 @@ pub fn read_lots(text: Str) -> BidBook fails Invalid {
   // No amount has more than two digits after its point.
   claim if succeeds {
     every csv.Reader.decode<LotRow>(source) returned _ {
-      not has_third_place(source, "opening") and not has_third_place(source, "reserve")
+      fits_two_places(source, "opening") and fits_two_places(source, "reserve")
     }
   }
 
   var book = BidBook.new(), reader = read_header<LotRow>(text)
-  while next_row<LotRow>(edit reader, "opening") is some(row) {
+  while next_row<LotRow>(edit reader, ["opening", "reserve"]) is some(row) {
     invariant book.lot_count() + rows_left(reader) == row_count(text) and book.bid_count() == 0
+    invariant every csv.Reader.decode<LotRow>(source) returned _ {
+      fits_two_places(source, "opening") and fits_two_places(source, "reserve")
+    }
 
     terms = Terms { opening: row.opening, reserve: row.reserve else 0 }
     book.add_lot(row.lot, terms) catch problem { fail invalid_at(reader.line, "{problem}") }
@@ -124,13 +140,16 @@ pub fn read_bids(text: Str, take book: BidBook) -> BidBook fails Invalid {
 
   // No amount has more than two digits after its point.
   claim if succeeds {
-    every csv.Reader.decode<BidRow>(source) returned _ { not has_third_place(source, "maximum") }
+    every csv.Reader.decode<BidRow>(source) returned _ { fits_two_places(source, "maximum") }
   }
 
   var reader = read_header<BidRow>(text)
-  while next_row<BidRow>(edit reader, "maximum") is some(row) {
+  while next_row<BidRow>(edit reader, ["maximum"]) is some(row) {
     invariant book.bid_count() + rows_left(reader) == (old book).bid_count() + row_count(text)
     invariant book.extends(old book)
+    invariant every csv.Reader.decode<BidRow>(source) returned _ {
+      fits_two_places(source, "maximum")
+    }
 
     bid = Bid { bidder: row.bidder, maximum: row.maximum, placed: row.placed }
     book.add_bid(row.lot, bid) catch problem { fail invalid_at(reader.line, "{problem}") }
@@ -160,15 +179,46 @@ fn read_header<Row: csv.Csv>(text: Str) -> csv.Reader fails Invalid {
   reader
 }
 
-// Returns none at the end of the text. `amount` names a column in which every row has an amount.
-fn next_row<Row: csv.Csv + Owned>(edit reader: csv.Reader, amount: Str) -> Row? fails Invalid {
+// Returns none at the end of the text. `amounts` names the columns that hold amounts, and begins
+// with one that no row may leave empty.
+fn next_row<Row: csv.Csv + Owned>(edit reader: csv.Reader, amounts: [Str]) -> Row? fails Invalid {
+  claim if succeeds {
+    every csv.Reader.decode<Row>(source) returned _ {
+      every column in amounts { fits_two_places(source, column) }
+    }
+  }
+
   has_row = reader.next() catch e { fail Invalid { message: "{e}" } }
   if not has_row { return none }
-  amount_at = reader.names.find(amount) else panic("read_header found every column")
+  amount_at = reader.names.find(amounts[0]) else panic("read_header found every column")
   if hides_rows(reader.row, amount_at) { fail invalid_at(reader.line, hidden_rows) }
-  reader.decode<Row>(csv.RecordOptions { trim_cells: true }) catch e {
+  row = reader.decode<Row>(csv.RecordOptions { trim_cells: true }) catch e {
     fail Invalid { message: "{e}" }
   }
+
+  // Decoding allows zeros past the second place, but whoever wrote 1.500 may have meant 1500.
+  for column in amounts { check_places(reader, column) }
+
+  row
+}
+
+fn check_places(reader: csv.Reader, column: Str) fails Invalid {
+  claim succeeds == fits_two_places(reader, column)
+
+  cell = reader.get(column) else panic("read_header found every column")
+  if has_long_fraction(cell) { fail invalid_at(reader.line, "{column}: {too_many_places}") }
+}
+
+fn has_long_fraction(cell: [u8]) -> Bool {
+  claim result == has_third_place(cell)
+
+  for at, byte in cell {
+    if byte == '.' and cell.slice(at + 1, at + 4) is some(next) and next.all(c => c.is_digit()) {
+      return true
+    }
+  }
+
+  false
 }
 
 fn invalid_at(line: Int, message: Str) -> Invalid {
