@@ -202,3 +202,33 @@ test "a maximum or an increment can't have a third decimal place, even a zero" w
     }
   })
 }
+
+test "a bid can't vanish between two ditto marks, or run over two lines" with scenarios {
+  rest = each("\"\n1,Bob,500 GBP,2027-01-05T10:00:00Z,\"", "\"Ring first\nafter six\"")
+  reason = "a cell holds a line break (a bid has to be on one line, and so does the header)"
+  with_tool(() => {
+    write_file(
+      "bids.csv",
+      "lot,bidder,maximum,placed,note\n1,Ann,300,2027-01-05T09:00:00Z,{rest}\n",
+    )
+    expect run_command(arguments)
+      == CommandResult { exit_code: 1, stderr: "absentee: bids.csv: {reason}, on line 2\n" }
+  })
+}
+
+const ann = "1,Ann,300,2027-01-05T09:00:00Z"
+const bob = "1,Bob,200,2027-01-05T10:00:00Z"
+
+const sold_to_ann =
+  "Lot 1: sold to Ann for 210.00 (one increment of 10.00 above the runner-up's 200.00)\n"
+
+test "a bid's note may have commas, and a lot's description may run over lines" with scenarios {
+  with_tool(() => {
+    write_file("bids.csv", "lot,bidder,maximum,placed,note\n{ann},\"Ring first, please\"\n{bob},\n")
+    write_file(
+      "lots.csv",
+      "lot,opening,reserve,description\n1,100,,\"A jar.\nBlue, white, chipped, no lid\"\n",
+    )
+    expect run_command(arguments) == CommandResult { stdout: sold_to_ann }
+  })
+}
