@@ -31,9 +31,15 @@ BandRow is csv.Csv
 LotRow is csv.Csv
 BidRow is csv.Csv
 
-// The number of rows below the header, by the grammar of CSV and not by any reader.
-pub spec fn row_count(text: Str) -> Int {
-  max(csv.table_of(csv.without_bom(text, true), ',').size - 1, 0)
+// The header and the rows below it, by the grammar of CSV and not by any reader.
+pub spec fn all_rows(text: Str) -> List<List<List<u8>>> {
+  csv.table_of(csv.without_bom(text, true), ',')
+}
+
+pub spec fn row_count(text: Str) -> Int { max(all_rows(text).size - 1, 0) }
+
+pub spec fn is_one_line(row: [List<u8>]) -> Bool {
+  every cell in row { not cell.has('\n') and not cell.has('\r') }
 }
 
 spec fn rows_left(reader: csv.Reader) -> Int { csv.table_of(reader.remaining(), ',').size }
@@ -129,6 +135,11 @@ pub fn read_bids(text: Str, take book: BidBook) -> BidBook fails Invalid {
   // Every row adds one bid, on its own lot, and the book loses nothing.
   claim if succeeds {
     result.bid_count() == (old book).bid_count() + row_count(text)
+  }
+
+  // No row runs over two lines, and nor does the header, so no bid can be inside another's cell.
+  claim if succeeds {
+    every row in all_rows(text) { is_one_line(row) }
   }
 
   claim if succeeds { result.extends(old book) }

@@ -5,6 +5,9 @@ import ./sample_sales { Layout, LotName, SampleSale }
 const lots = "lot,opening,reserve\n1,100,\n2,100,300\n"
 const header = "lot,bidder,maximum,placed\n"
 
+const not_on_one_line =
+  "a cell holds a line break (a bid has to be on one line, and so does the header)"
+
 fn results(bids: Str) -> List<Text> {
   book = read_bids(bids, read_lots(lots))
   book.results(read_increments("from,increment\n0,10\n")).map(each => explain(each.outcome))
@@ -229,15 +232,10 @@ fn model_cells(line: Str) -> List<Text> {
   cells.map(cell => "{cell.trim()}")
 }
 
-// Reads bids without the csv library. Every line below the header is one, unless it's inside a
-// quoted note and has too few commas to be a bid.
+// Reads bids without the csv library. Every line below the header is one.
 fn model_book(text: Str) -> BidBook {
-  var book = read_lots(lots), quotes = 0
-  for index, line in text.lines().filter(line => not line.is_empty()) {
-    is_in_note = quotes % 2 == 1 and line.count(",") < 3
-    quotes += line.count("\"")
-    if index == 0 or is_in_note { continue }
-
+  var book = read_lots(lots)
+  for line in text.lines().filter(line => not line.is_empty())[1..] {
     [lot, bidder, maximum, placed, ..] = model_cells(line) else panic("\"{line}\" isn't a bid")
     amount = Amount.read(maximum) else panic("\"{maximum}\" isn't an amount")
     book.add_bid(lot, Bid { bidder, maximum: amount, placed: Timestamp.parse(placed) })
@@ -294,6 +292,19 @@ test "no pair of stray quotes loses or alters a bid" {
       ]))
     }
   }
+}
+
+test "a bids file is refused on the line where a cell with a line break starts, whatever it holds" (
+  first: Text,
+  second: Text,
+) {
+  lines = ["lot,bidder,maximum,placed,note", "1,Ann,300,{noon},", "1,Bob,400,{noon},"]
+  var rows = lines.map(line => line.split(',').map(cell => "{cell}"))
+  (row, column) = (each(0..3), each(0..5))
+  quoted = "{first}{each("\n", "\r\n", "\r")}{second}".replace("\"", "\"\"")
+  rows[row][column] = "\"{rows[row][column]}{quoted}\""
+  expect bids_refusal("\n{rows.map(cells => cells.join(",")).join("\n")}")
+    == "{not_on_one_line}, on line {row + 2}"
 }
 
 // Each file's header and three rows, without notes.
