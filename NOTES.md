@@ -36,6 +36,8 @@
    price. It may give the runner-up's maximum.
 9. The reason that's given for a result is true.
 10. No amount with more than two digits after its point is accepted from a file.
+11. When a bids file is accepted, every line below its header that isn't blank is exactly one bid in
+    the sale.
 
 ## Other rules that a user would notice
 
@@ -58,8 +60,6 @@
   have the same name. The `reserve` column has to be there even if it's empty, so that a misspelled
   header can't sell a lot below its reserve.
 - An empty line is skipped, but a row of empty cells, such as `,,,`, is refused.
-- A quoted cell may run over several lines. But it's refused if one of them could be another row,
-  since that's how two stray quotes would hide a bid. Such a line has a number with no letters, and
-  enough commas around it to be the `maximum`, `opening` or `increment`.
+- A line break in a cell is an LF or a CR.
 - An amount is refused, and never rounded, if it's above 92,233,720,368,547,758.07.
 - Times are compared to the nanosecond. There's no closing time, so every listed bid counts.

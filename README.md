@@ -33,6 +33,14 @@ Each file is UTF-8 CSV with a header row. Rows and columns may come in any order
 Amounts are exact to two decimal places, and are written like `1500` or `1500.25`. A third digit
 after the point is refused even if it's a zero, since `1.500` may have been meant as 1500.
 
+In the bids file each row has to be on one line, and so does the header. A cell there that holds a
+line break is refused, in any column, since two stray quotes could hide a bid in it.
+
+In the lots and increments files, a quoted cell may run over several lines. It's refused if one of
+them could be another row: a line that has a number with no letters, and enough commas around it to
+be the `opening` or the `increment`. So two stray quotes there can still hide a row that's short of a
+cell, or whose own amount is missing or has letters in it, such as `500 GBP`.
+
 The command exits with 0 once every lot is settled, sold or not. It exits with 1 if a file's contents
 are invalid, and then says why and settles nothing. 2 means a wrong command line, or a file that
 can't be read as text, and 3 means that output was lost.
@@ -90,6 +98,7 @@ that stands after revisions.
 - When a file is accepted, it adds exactly as many bands, lots or bids as it has CSV rows. Each row
   that was decoded is there with its values unchanged, and reading bids loses none of the earlier
   ones.
+- No cell of an accepted bids file holds a line break, even in the header.
 - No amount that's decoded from an accepted file has more than two digits after its point.
 - Settling a lot never panics or overflows, however large the amounts.
 
@@ -112,8 +121,8 @@ An `Outcome` keeps the sale's secrets. It's proved to stay exactly the same if y
 - **Noticing a damaged file.** Sample files with a slip at each place, or any pair of stray quotes,
   have to be refused or give the bid that's on each line. Quotes and line breaks in a column of
   notes have to be refused or change nothing. These go unnoticed: a file that's cut off between rows
-  or inside its last cell, a slip that leaves another valid amount, and a row between two stray
-  quotes whose own amount is also missing or has letters in it.
+  or inside its last cell, a slip that leaves another valid amount, and a damaged lot or band
+  between two stray quotes, as described above.
 - **The wording, and the command's output and exit codes.** The proofs stop at the `Outcome`. For
   generated sales, the command has to print what the library says. For pairs of sales that differ
   only in a secret, it has to print the same, even in a refusal. Nothing covers how long it takes.

@@ -8,7 +8,7 @@ import ./bids { Bid }
 import ./increments { Band, Increments }
 import ./money { Money, PositiveMoney }
 import ./names
-import ./stray_quotes { header_hides_rows, hides_rows }
+import ./stray_quotes { has_line_break, header_hides_rows, hides_rows }
 
 // What's wrong with the text, in words for the person who keeps it.
 pub data Invalid { message: Text }
@@ -18,7 +18,12 @@ pub Invalid is Shown {
 }
 
 const hidden_rows = "a quoted cell seems to hold other rows"
+const split_row = "a cell holds a line break (a bid has to be on one line, and so does the header)"
 const too_many_places = "must be a number with at most 2 decimal places"
+
+// How far a file's rows, and its header, may run. Over several lines, a row that's hidden by stray
+// quotes can only be guessed at, so that isn't allowed of bids.
+type Span = one_line | many_lines
 
 // Names are printed in the results, where a line break could forge another lot's result.
 type Name = Text where is_printable(it), "can't be blank or hold control characters"
@@ -42,7 +47,11 @@ pub spec fn is_one_line(row: [List<u8>]) -> Bool {
   every cell in row { not cell.has('\n') and not cell.has('\r') }
 }
 
-spec fn rows_left(reader: csv.Reader) -> Int { csv.table_of(reader.remaining(), ',').size }
+spec fn unread_rows(reader: csv.Reader) -> List<List<List<u8>>> {
+  csv.table_of(reader.remaining(), ',')
+}
+
+spec fn rows_left(reader: csv.Reader) -> Int { unread_rows(reader).size }
 
 // The cell has a point with three digits after it.
 spec fn has_third_place(cell: [u8]) -> Bool {
@@ -79,8 +88,8 @@ pub fn read_increments(text: Str) -> Increments fails Invalid {
     }
   }
 
-  var bands = List<Band>(), reader = read_header<BandRow>(text)
-  while next_row<BandRow>(edit reader, ["increment", "from"]) is some(row) {
+  var bands = List<Band>(), reader = read_header<BandRow>(text, :many_lines)
+  while next_row<BandRow>(edit reader, :many_lines, ["increment", "from"]) is some(row) {
     invariant bands.size + rows_left(reader) == row_count(text)
     invariant every csv.Reader.decode<BandRow> returned seen {
       bands.has(Band { from: seen.from, increment: seen.increment })
@@ -116,8 +125,8 @@ pub fn read_lots(text: Str) -> BidBook fails Invalid {
     }
   }
 
-  var book = BidBook.new(), reader = read_header<LotRow>(text)
-  while next_row<LotRow>(edit reader, ["opening", "reserve"]) is some(row) {
+  var book = BidBook.new(), reader = read_header<LotRow>(text, :many_lines)
+  while next_row<LotRow>(edit reader, :many_lines, ["opening", "reserve"]) is some(row) {
     invariant book.lot_count() + rows_left(reader) == row_count(text) and book.bid_count() == 0
     invariant every csv.Reader.decode<LotRow>(source) returned _ {
       fits_two_places(source, "opening") and fits_two_places(source, "reserve")
@@ -138,9 +147,7 @@ pub fn read_bids(text: Str, take book: BidBook) -> BidBook fails Invalid {
   }
 
   // No row runs over two lines, and nor does the header, so no bid can be inside another's cell.
-  claim if succeeds {
-    every row in all_rows(text) { is_one_line(row) }
-  }
+  claim if succeeds { all_rows(text).all(is_one_line) }
 
   claim if succeeds { result.extends(old book) }
   claim if succeeds {
@@ -154,10 +161,11 @@ pub fn read_bids(text: Str, take book: BidBook) -> BidBook fails Invalid {
     every csv.Reader.decode<BidRow>(source) returned _ { fits_two_places(source, "maximum") }
   }
 
-  var reader = read_header<BidRow>(text)
-  while next_row<BidRow>(edit reader, ["maximum"]) is some(row) {
+  var reader = read_header<BidRow>(text, :one_line)
+  while next_row<BidRow>(edit reader, :one_line, ["maximum"]) is some(row) {
     invariant book.bid_count() + rows_left(reader) == (old book).bid_count() + row_count(text)
     invariant book.extends(old book)
+    invariant if unread_rows(reader).all(is_one_line) { all_rows(text).all(is_one_line) }
     invariant every csv.Reader.decode<BidRow>(source) returned _ {
       fits_two_places(source, "maximum")
     }
@@ -169,13 +177,22 @@ pub fn read_bids(text: Str, take book: BidBook) -> BidBook fails Invalid {
   book
 }
 
-fn read_header<Row: csv.Csv>(text: Str) -> csv.Reader fails Invalid {
+fn read_header<Row: csv.Csv>(text: Str, span: Span) -> csv.Reader fails Invalid {
   claim if succeeds { rows_left(result) == row_count(text) }
   claim if succeeds { result.separator_byte() == ',' and not result.is_exact() }
+  claim if succeeds and span is :one_line and unread_rows(result).all(is_one_line) {
+    all_rows(text).all(is_one_line)
+  }
 
   var reader = csv.named_reader(text, ',') catch e { fail Invalid { message: "{e}" } }
   columns = csv.column_names<Row>()
-  if header_hides_rows(reader.names, columns.size) { fail invalid_at(reader.line, hidden_rows) }
+  match span {
+    :one_line => if has_line_break(reader.names) { fail invalid_at(reader.line, split_row) }
+    :many_lines => if header_hides_rows(reader.names, columns.size) {
+      fail invalid_at(reader.line, hidden_rows)
+    }
+  }
+
   reader.rename_columns(name => name.trim().lower_ascii()) catch e {
     fail Invalid { message: "{e}" }
   }
@@ -192,17 +209,35 @@ fn read_header<Row: csv.Csv>(text: Str) -> csv.Reader fails Invalid {
 
 // Returns none at the end of the text. `amounts` names the columns that hold amounts, and begins
 // with one that no row may leave empty.
-fn next_row<Row: csv.Csv + Owned>(edit reader: csv.Reader, amounts: [Str]) -> Row? fails Invalid {
+fn next_row<Row: csv.Csv + Owned>(edit reader: csv.Reader, span: Span, amounts: [Str]) -> Row?
+    fails Invalid {
+  proved require reader.separator_byte() == ',' and not reader.is_exact()
+
   claim if succeeds {
     every csv.Reader.decode<Row>(source) returned _ {
       every column in amounts { fits_two_places(source, column) }
     }
   }
 
+  claim if succeeds and span is :one_line and unread_rows(reader).all(is_one_line) {
+    unread_rows(old reader).all(is_one_line)
+  }
+
+  spec before = unread_rows(reader)
   has_row = reader.next() catch e { fail Invalid { message: "{e}" } }
   if not has_row { return none }
-  amount_at = reader.names.find(amounts[0]) else panic("read_header found every column")
-  if hides_rows(reader.row, amount_at) { fail invalid_at(reader.line, hidden_rows) }
+  prove before == [before[0]] + unread_rows(reader)
+  prove before[0].size == reader.row.size
+  prove every i in 0..reader.row.size { before[0][i] == reader.row[i] }
+  prove if not has_line_break(reader.row) { is_one_line(before[0]) }
+  match span {
+    :one_line => if has_line_break(reader.row) { fail invalid_at(reader.line, split_row) }
+    :many_lines => {
+      amount_at = reader.names.find(amounts[0]) else panic("read_header found every column")
+      if hides_rows(reader.row, amount_at) { fail invalid_at(reader.line, hidden_rows) }
+    }
+  }
+
   row = reader.decode<Row>(csv.RecordOptions { trim_cells: true }) catch e {
     fail Invalid { message: "{e}" }
   }

@@ -101,8 +101,10 @@ test "a time needs its zone" {
 
 test "a name can't be blank or forge a line of the results" {
   name = each("", "\u{a0}", "\u{200b}", "\"Ann\nLot 2\"", "\u{1b}[2J")
+  reason = "can't be blank or hold control characters, on line 2"
+  expect lots_refusal("lot,opening,reserve\n{name},100,") == "lot: {reason}"
   expect bids_refusal("{header}1,{name},150,{noon}")
-    == "bidder: can't be blank or hold control characters, on line 2"
+    == if name.has('\n') { "{not_on_one_line}, on line 2" } else { "bidder: {reason}" }
 }
 
 test "two spellings of one name can't bid against each other" {
@@ -152,8 +154,11 @@ test "stray quotes in an extra column can't swallow a row" {
     ],
   )
 
-  expect bids_refusal(rows.join(end)) == message
+  expect bids_refusal(rows.join(end)) == "{not_on_one_line}, on line 2"
   expect lots_refusal("lot,opening,reserve,note{end}1,100,,{open}{end}2,100,,{close}") == message
+  expect lots_refusal("lot,note,opening,reserve{end}1,{open},100,{end}2,{close},100,") == message
+  expect lots_refusal("note,lot,opening,reserve{end}{open},1,5,{end},2,5,{end}{close},3,5,")
+    == message
   expect increments_refusal("from,increment,note{end}0,5,{open}{end}100,10,{close}") == message
 }
 
@@ -162,37 +167,42 @@ test "a stray quote can't swallow a row by closing on a line of its own" {
   close = each("\n\"", "the big one\nabout 12\"")
   expect bids_refusal(
     "lot,bidder,maximum,placed,note\n1,Ann,300,{noon},\"\n1,Bob,400,{noon},{close}"
-  ) == message
+  ) == "{not_on_one_line}, on line 2"
   expect increments_refusal("from,increment,note\n0,5,\"\n100,50,{close}") == message
 }
 
-test "a stray quote can't give one bidder another's maximum" {
+test "a stray quote can't give one bidder another's maximum, or one lot another's terms" {
   expect bids_refusal(
     "lot,bidder,note,maximum,placed\n1,Ann,\"Phoned\ntwice,300,{noon}\n1,Bob,12\",400,{noon}"
-  ) == "a quoted cell seems to hold other rows, on line 2"
+  ) == "{not_on_one_line}, on line 2"
+  expect lots_refusal("lot,note,opening,reserve\n1,\"Blue\nvase,300,900\n2,12\",5,")
+    == "a quoted cell seems to hold other rows, on line 2"
 }
 
 test "a swallowed row is noticed even if it has a slip of its own" {
   row = each("1,Bob,£400,{noon}", "1,Bob,1,400,{noon}", "1,Ng, Bob,400,{noon}", "1,Bob,400,")
   end = each("\n", "\r")
   expect bids_refusal("lot,bidder,maximum,placed,note\n1,Ann,300,{noon},\"{end}{row},\"")
+    == "{not_on_one_line}, on line 2"
+  lot = each("2,£400,", "2,1,400,", "2, Ming,400,", ",400,")
+  expect lots_refusal("lot,opening,reserve,note\n1,300,,\"{end}{lot},\"")
     == "a quoted cell seems to hold other rows, on line 2"
 }
 
 test "a stray quote in the header can't swallow a row" {
   row = each("1,Ann,300,{noon},12\"", "1\",Ann,300,{noon},ok")
-  expect bids_refusal("lot,bidder,maximum,placed,\"note\n{row}\n")
+  expect bids_refusal("lot,bidder,maximum,placed,\"note\n{row}\n") == "{not_on_one_line}, on line 1"
+  expect lots_refusal("lot,opening,reserve,\"note\n{each("1,100,,12\"", "1\",100,,ok")}\n")
     == "a quoted cell seems to hold other rows, on line 1"
 }
 
-test "a note, or its heading, may run over several lines" {
+test "a lot's note, or its heading, may run over several lines" {
   note = "\"Phoned, twice.\n1 High St, Town, County\nSaid \"\"yes\"\", I think\""
-  expect results(
-    "lot,bidder,maximum,placed,\"our\nnote\"\n1,Ann,300,{noon},{note}\n1,Bob,400,{noon},"
-  )[0] == "sold to Bob for 310.00 (one increment of 10.00 above the runner-up's 300.00)"
+  expect read_lots("lot,opening,reserve,\"our\nnote\"\n1,100,,{note}\n2,100,300,")
+    == read_lots(lots)
 }
 
-test "commas in a catalog's description, or in an address, don't stop the sale" {
+test "commas in a catalog's description don't stop the sale" {
   expect lots_refusal(
     each(
       "lot,opening,reserve,description\n1,100,,\"A Ming vase\nBlue, white, chipped, no lid\"",
@@ -200,9 +210,12 @@ test "commas in a catalog's description, or in an address, don't stop the sale" 
       "lot,opening,reserve,\"Seller's\nname\",phone,email\n1,100,,,,",
     )
   ) == "accepted"
+}
+
+test "even an address can't run over two lines of the bids file" {
   expect bids_refusal(
     "lot,bidder,maximum,placed,note\n1,Ann,300,{noon},\"Send to\nFlat 2, High St, Ely, Cambs, UK\""
-  ) == "accepted"
+  ) == "{not_on_one_line}, on line 2"
 }
 
 test "rows that don't fit together are refused" {
@@ -330,28 +343,29 @@ fn with_notes(lines: [Text], column: Int, notes: [Str], line_break: Str) -> Text
   text.replace("\n", line_break)
 }
 
-// Expects the notes to make no difference to any file that's read, and counts the refusals.
-fn refusals_with(notes: [Str], column: Int, line_break: Str) -> Int {
-  var refusals = 0
+// Expects the notes to make no difference to any file that's read, and names those that are
+// refused.
+fn refusals_with(notes: [Str], column: Int, line_break: Str) -> List<Text> {
+  var refusals = List<Text>()
   {
     book = read_bids(with_notes(plain_bids, column, notes, line_break), read_lots(lots))
     expect book == read_bids(plain_bids.join("\n"), read_lots(lots))
   } catch Invalid(_) {
-    refusals += 1
+    refusals.push("bids")
   }
 
   {
     book = read_lots(with_notes(plain_lots, column, notes, line_break))
     expect book == read_lots(plain_lots.join("\n"))
   } catch Invalid(_) {
-    refusals += 1
+    refusals.push("lots")
   }
 
   {
     increments = read_increments(with_notes(plain_bands, column, notes, line_break))
     expect increments == read_increments(plain_bands.join("\n"))
   } catch Invalid(_) {
-    refusals += 1
+    refusals.push("increments")
   }
 
   refusals
@@ -390,9 +404,10 @@ table Phrase | words: Str {
   line_break | " \n"
 }
 
-test "a quoted note or heading with no bare number in it is always accepted" (
+test "a quoted note or heading with no bare number is refused only for a line break in the bids" (
   phrases: [List<Phrase>; 4],
 ) {
   notes = phrases.map(note => "\"{note.map(phrase => phrase.words).join("")}\"")
-  expect refusals_with(notes.map(note => note[..]), each(0..=4), each("\n", "\r\n")) == 0
+  refusals = refusals_with(notes.map(note => note[..]), each(0..=4), each("\n", "\r\n"))
+  expect refusals.join(" ") == if notes.any(note => note.has('\n')) { "bids" } else { "" }
 }

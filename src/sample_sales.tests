@@ -64,8 +64,11 @@ pub data Layout {
   uses_local_time: Bool,
 }
 
+// A bid has to be on one line, so only the other files get this note.
+const long_note = "Phoned,\nthen \"wrote\""
+
 pub fn SampleSale.bids_csv(self, layout: Layout) -> Text {
-  layout.file("lot,bidder,maximum,placed", @bids.map(bid => {
+  layout.file("lot,bidder,maximum,placed", "Phoned, then \"wrote\"", @bids.map(bid => {
     (hour, zone) = if layout.uses_local_time { ("10", "+01:00") } else { ("09", "Z") }
     placed = "2027-01-05T{hour}:00:0{bid.second}.00000000{bid.nanosecond}{zone}"
     [bid.lot.label, bid.bidder.label, layout.amount(bid.cents), placed].map(cell => "{cell}")
@@ -73,7 +76,7 @@ pub fn SampleSale.bids_csv(self, layout: Layout) -> Text {
 }
 
 pub fn SampleSale.lots_csv(self, layout: Layout) -> Text {
-  layout.file("lot,opening,reserve", LotName.all.map(lot => {
+  layout.file("lot,opening,reserve", long_note, LotName.all.map(lot => {
     sample = @lots[Int(lot)]
     reserve = sample.reserve.map(cents => layout.amount(cents)) else ""
     [lot.label, layout.amount(sample.opening), reserve].map(cell => "{cell}")
@@ -81,7 +84,7 @@ pub fn SampleSale.lots_csv(self, layout: Layout) -> Text {
 }
 
 pub fn SampleSale.increments_csv(self, layout: Layout) -> Text {
-  layout.file("from,increment", [
+  layout.file("from,increment", long_note, [
     [layout.amount(@edge), layout.amount(@steps[1])],
     [layout.amount(0), layout.amount(@steps[0])],
   ])
@@ -92,9 +95,9 @@ fn Layout.amount(self, cents: Int) -> Text {
   if @drops_zero_cents { text.trim_suffix("0").trim_suffix(".0") } else { text }
 }
 
-fn Layout.file(self, header: Str, rows: [List<Text>]) -> Text {
+fn Layout.file(self, header: Str, note: Str, rows: [List<Text>]) -> Text {
   names = header.split(',').map(name => if @uses_capitals { name.upper_ascii() } else { "{name}" })
-  lines = [@line(names, "note")] + rows.map(row => @line(row, "Phoned,\nthen \"wrote\""))
+  lines = [@line(names, "note")] + rows.map(row => @line(row, note))
   line_break = if @uses_crlf { "\r\n" } else { "\n" }
   var text: Text = if @has_byte_order_mark { "\u{feff}" } else { "" }
   text.add(lines.join(line_break.repeat(if @has_blank_lines { 2 } else { 1 })))

@@ -4,6 +4,10 @@ import unicode
 
 const line_breaks = ascii_set("\r\n")
 
+internal fn has_line_break(row: [Text]) -> Bool {
+  row.any(cell => cell.bytes.find_in(line_breaks) is not none)
+}
+
 // Every row has an amount in the column `amount_at`. So a cell hides a row if it has a line with a
 // second amount in that place.
 internal fn hides_rows(row: [Text], amount_at: Int) -> Bool {
