@@ -232,3 +232,18 @@ test "a bid's note may have commas, and a lot's description may run over lines" 
     expect run_command(arguments) == CommandResult { stdout: sold_to_ann }
   })
 }
+
+test "one item can't be sold twice, as 12A and as 12a" with scenarios {
+  with_tool(() => {
+    write_file("bids.csv", "lot,bidder,maximum,placed\n")
+    write_file("lots.csv", "lot,opening,reserve\n12A,100,\n12a,100,\n")
+    expect run_command(arguments) == CommandResult {
+      exit_code: 1,
+      stderr: "absentee: lots.csv: lot \"12a\" looks like lot \"12A\", which is already listed, on line 3\n",
+    }
+
+    write_file("lots.csv", "lot,opening,reserve\n12A,100,\n12B,100,\n")
+    expect run_command(arguments)
+      == CommandResult { stdout: "Lot 12A: unsold (no bids)\nLot 12B: unsold (no bids)\n" }
+  })
+}
