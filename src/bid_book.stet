@@ -9,6 +9,11 @@ pub type BidBook {
   lots: Map<Text, Lot>,
   spellings: Map<(Text, Text), Text> = Map(),  // Each bidder's name, by its lot and its appearance.
 }
+  // No two lots look alike, so no item is sold twice under two spellings.
+  claim every lot, _ in @lots {
+    every other, _ in @lots { not is_lookalike(lot, other) }
+  }
+
   // Two bids on a lot whose names look the same are one bidder's, so they never compete.
   claim every _, entry in @lots {
     every bid in entry.bids {
