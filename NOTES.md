@@ -17,9 +17,6 @@
   accent, and `007` and `7`. A client number in `bidder`, always written one way, would be safer.
 - **Should a file have to end with a line break?** Here it needn't, as CSV allows. So a lots file
   that's cut off inside its last reserve, as from `3000` to `30`, sells that lot too cheaply.
-- **Should two listed lots be allowed to look alike?** Here `12A` and `12a` are two lots, and so are
-  two that differ by an invisible character. If they're one item, it's sold twice. They could be
-  refused, as bidders' names are.
 
 ## Rules that must always hold
 
@@ -38,6 +35,7 @@
 10. No amount with more than two digits after its point is accepted from a file.
 11. When a bids file is accepted, every line below its header that isn't blank is exactly one bid in
     the sale.
+12. No sale has two lots whose names look alike.
 
 ## Other rules that a user would notice
 
@@ -55,6 +53,8 @@
   quotation mark or a dash, or in a common Cyrillic or Greek twin of a Latin letter. The Turkish `ı`
   and `İ` count as `i`, since `SILA` could be `Sıla` or `Sila`. `Zoe` and `Zoë` are two people, and
   so are `Li An` and `Lian`. `settle` by itself takes each name as it's given.
+- A lot whose name looks like a listed one's, in those same ways, is refused, and the refusal names
+  both. A bid still has to give its lot's name exactly, so one on `12a` isn't for `12A`.
 - A bid on an unlisted lot, a lot that's listed twice and a band that's listed twice are refused.
 - Column names ignore case, and extra columns are ignored. But no two columns, even extra ones, may
   have the same name. The `reserve` column has to be there even if it's empty, so that a misspelled

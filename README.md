@@ -27,7 +27,7 @@ Each file is UTF-8 CSV with a header row. Rows and columns may come in any order
 | File | Columns | |
 |-|-|-|
 | Bids | `lot`, `bidder`, `maximum`, `placed` | `placed` is a time with its zone, such as `2027-01-05T09:00:00Z` or `2027-01-05T10:00:00+01:00`. |
-| Lots | `lot`, `opening`, `reserve` | An empty `reserve` means none. Results follow this file's order. |
+| Lots | `lot`, `opening`, `reserve` | An empty `reserve` means none. Results follow this file's order. Two lots can't look alike, as `12A` and `12a` do. |
 | Increments | `from`, `increment` | A band runs from `from` up to the next band. The lowest starts from 0. |
 
 Amounts are exact to two decimal places, and are written like `1500` or `1500.25`. A third digit
@@ -95,6 +95,8 @@ that stands after revisions.
 - A `BidBook` keeps every bid that it accepts, and settles each lot from that lot's own bids. It
   refuses a bid only if the lot isn't listed, or if the name looks like another bidder's on that
   lot. No lot in it ever has two bidders whose names it finds alike.
+- A `BidBook` never has two lots whose names it finds alike, and that's its only reason to refuse a
+  lot.
 - When a file is accepted, it adds exactly as many bands, lots or bids as it has CSV rows. Each row
   that was decoded is there with its values unchanged, and reading bids loses none of the earlier
   ones.
@@ -114,8 +116,8 @@ An `Outcome` keeps the sale's secrets. It's proved to stay exactly the same if y
 ### Only tested
 
 - **Which names look alike.** The tests cover the kinds that NOTES.md lists. Other lookalikes, such
-  as `l` and `I` or a rare script's letters, count as different people, and so do `Ann Lee` and
-  `A. Lee`. `settle`, when it's called without a `BidBook`, compares names exactly.
+  as `l` and `I` or a rare script's letters, count as different people or lots, and so do
+  `Ann Lee` and `A. Lee`. `settle`, when it's called without a `BidBook`, compares names exactly.
 - **Turning a row's cells into names, amounts and times, and accepting a valid file.** Generated
   sales are written in many layouts, and have to read back exactly.
 - **Noticing a damaged file.** Sample files with a slip at each place, or any pair of stray quotes,

@@ -7,12 +7,16 @@ import ./names { appearance }
 // The bids are secret, so other modules can only add to them and ask for the results.
 pub type BidBook {
   lots: Map<Text, Lot>,
+  lot_spellings: Map<Text, Text> = Map(),      // Each lot's name, by its appearance.
   spellings: Map<(Text, Text), Text> = Map(),  // Each bidder's name, by its lot and its appearance.
 }
   // No two lots look alike, so no item is sold twice under two spellings.
   claim every lot, _ in @lots {
     every other, _ in @lots { not is_lookalike(lot, other) }
   }
+
+  claim every lot, _ in @lots { @lot_spellings.get(appearance(lot)) == lot }
+  claim every key, lot in @lot_spellings { key == appearance(lot) and @lots.has(lot) }
 
   // Two bids on a lot whose names look the same are one bidder's, so they never compete.
   claim every _, entry in @lots {
@@ -43,6 +47,7 @@ pub type LotProblem =
   | repeated_lot(Text)
   | unknown_lot(Text)
   | lookalike_bidder(name: Text, earlier: Text)
+  | lookalike_lot(name: Text, earlier: Text)
 
 pub LotProblem is Shown {
   fn text(self) -> Text {
@@ -51,6 +56,8 @@ pub LotProblem is Shown {
       :unknown_lot(lot) => "there's no lot \"{lot}\" in this sale"
       :lookalike_bidder(name, earlier) =>
         "\"{name}\" looks like \"{earlier}\", who also bid on this lot"
+      :lookalike_lot(name, earlier) =>
+        "lot \"{name}\" looks like lot \"{earlier}\", which is already listed"
     }
   }
 }
@@ -81,7 +88,7 @@ pub fn BidBook.new() -> BidBook {
 }
 
 pub fn BidBook.add_lot(edit self, lot: Str, terms: Terms) fails LotProblem {
-  claim fails == (old @lots).has(lot)
+  claim succeeds == every listed, _ in old @lots { appearance(listed) != appearance(lot) }
   claim if fails { identical(self, old self) }
   claim if succeeds {
     @lots.get(lot) is some(added) and added.terms == terms and added.bids.is_empty()
@@ -90,6 +97,8 @@ pub fn BidBook.add_lot(edit self, lot: Str, terms: Terms) fails LotProblem {
   claim every other: Text { other == lot or @lots.get(other) == (old @lots).get(other) }
 
   if @lots.has(lot) { fail :repeated_lot(lot) }
+  spelling = @lot_spellings.get_or_insert(appearance(lot), lot)
+  if spelling != lot { fail :lookalike_lot(lot, spelling) }
   @lots[lot] = Lot { terms }
 }
 

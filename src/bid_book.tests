@@ -24,6 +24,16 @@ test "a lot can't be listed twice, and a bid needs a listed lot" {
   expect book.add_bid("2", bid("Ann", 500, 1)) fails :unknown_lot("2")
 }
 
+test "a lot that looks like a listed one is refused, and a bid has to name its lot exactly" {
+  var book = BidBook.new()
+  for lot in ["12A", "12B", "12 A"] { book.add_lot(lot, Terms { opening: 100 }) }
+  before = copy book
+  name = each("12a", "12\u{200b}A", "12A\u{a0}", "12\u{410}", "\u{ff11}2A")
+  expect book.add_lot(name, Terms { opening: 5 }) fails :lookalike_lot(_, "12A")
+  expect book.add_bid(name, bid("Ann", 500, 1)) fails :unknown_lot(_)
+  expect book == before
+}
+
 test "a name that looks like another bidder's on that lot is refused, and changes nothing" {
   var book = BidBook.new()
   for lot in ["1", "2"] { book.add_lot(lot, Terms { opening: 100 }) }

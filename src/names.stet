@@ -1,4 +1,4 @@
-// Finds names that a reader could take for the same person's.
+// Finds names that a reader could take for the same person's, or the same lot's.
 import unicode
 
 // Turkish pairs i with İ and ı with I, and other languages pair i with I. So all four look alike.

@@ -121,6 +121,12 @@ test "names that only look the same can't bid against each other" {
     == "\"{second}\" looks like \"{first}\", who also bid on this lot, on line 3"
 }
 
+test "two lots whose names only look the same are refused, and both are named" {
+  other = each("12a", "12\u{200b}A", "12\u{410}")
+  expect lots_refusal("lot,opening,reserve\n12A,100,\n7,100,\n{other},100,300")
+    == "lot \"{other}\" looks like lot \"12A\", which is already listed, on line 4"
+}
+
 test "a second file of bids can't bring in another spelling" {
   book = read_bids("{header}1,Ann,300,{noon}", read_lots(lots))
   expect refusal(() => { _ = read_bids("{header}1,ann,400,{noon}", book) })
