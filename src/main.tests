@@ -247,3 +247,16 @@ test "one item can't be sold twice, as 12A and as 12a" with scenarios {
       == CommandResult { stdout: "Lot 12A: unsold (no bids)\nLot 12B: unsold (no bids)\n" }
   })
 }
+
+test "--lots or --increments given twice is a wrong command line" with scenarios {
+  (option, contents) =
+    each(("--lots", "lot,opening,reserve\n1,100,500\n"), ("--increments", "from,increment\n0,50\n"))
+
+  with_tool(() => {
+    write_file("other.csv", contents)
+    extra = "{option}{each(" ", "=")}other.csv"
+    result = run_command(each("{extra} {arguments}", "{arguments} {extra}"))
+    expect result.exit_code == 2 and result.stdout == ""
+    expect result.stderr.contains("{option} was given twice")
+  })
+}
