@@ -42,8 +42,8 @@ be the `opening` or the `increment`. So two stray quotes there can still hide a 
 cell, or whose own amount is missing or has letters in it, such as `500 GBP`.
 
 The command exits with 0 once every lot is settled, sold or not. It exits with 1 if a file's contents
-are invalid, and then says why and settles nothing. 2 means a wrong command line, or a file that
-can't be read as text, and 3 means that output was lost.
+are invalid, and then says why and settles nothing. 2 means a wrong command line, such as one that
+gives an option twice, or a file that can't be read as text, and 3 means that output was lost.
 
 ## The library
 

@@ -36,7 +36,7 @@ fn report_error(exit_code: u8, message: Str) -> u8 {
 }
 
 fn main() -> u8 {
-  options = cli.read<Options>("absentee") catch e { return cli.report(e) }
+  options = cli.read<Options>("absentee", reject_repeats: true) catch e { return cli.report(e) }
   output = report(options) catch e {
     return match e {
       Invalid(problem) => report_error(1, problem.message)
