@@ -260,3 +260,22 @@ test "--lots or --increments given twice is a wrong command line" with scenarios
     expect result.stderr.contains("{option} was given twice")
   })
 }
+
+test "a spreadsheet's blank rows don't stop the sale" with scenarios {
+  with_tool(() => {
+    write_file("bids.csv", "lot,bidder,maximum,placed\n{ann}\n,,,\n{bob}\n , ,,\n")
+    write_file("lots.csv", "lot,opening,reserve\n1,100,\n,,\n")
+    write_file("increments.csv", "from,increment\n0,10\n,\n")
+    expect run_command(arguments) == CommandResult { stdout: sold_to_ann }
+  })
+}
+
+test "a refusal's line number counts the blank rows above it" with scenarios {
+  with_tool(() => {
+    write_file("bids.csv", "lot,bidder,maximum,placed\n{ann}\n,,,\n,,500,\n")
+    expect run_command(arguments) == CommandResult {
+      exit_code: 1,
+      stderr: "absentee: bids.csv: lot: can't be blank or hold control characters, on line 4\n",
+    }
+  })
+}
