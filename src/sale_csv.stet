@@ -41,7 +41,16 @@ pub spec fn all_rows(text: Str) -> List<List<List<u8>>> {
   csv.table_of(csv.without_bom(text, true), ',')
 }
 
-pub spec fn row_count(text: Str) -> Int { max(all_rows(text).size - 1, 0) }
+// The number of rows below the header that aren't blank.
+pub spec fn row_count(text: Str) -> Int {
+  if all_rows(text).is_empty() { 0 } else { all_rows(text)[1..].count(is_filled) }
+}
+
+pub spec fn is_filled(row: [List<u8>]) -> Bool {
+  any cell in row {
+    any byte in cell { byte != ' ' }
+  }
+}
 
 pub spec fn is_one_line(row: [List<u8>]) -> Bool {
   every cell in row { not cell.has('\n') and not cell.has('\r') }
@@ -51,7 +60,7 @@ spec fn unread_rows(reader: csv.Reader) -> List<List<List<u8>>> {
   csv.table_of(reader.remaining(), ',')
 }
 
-spec fn rows_left(reader: csv.Reader) -> Int { unread_rows(reader).size }
+spec fn rows_left(reader: csv.Reader) -> Int { unread_rows(reader).count(is_filled) }
 
 // The cell has a point with three digits after it.
 spec fn has_third_place(cell: [u8]) -> Bool {
@@ -73,7 +82,7 @@ spec fn fits_two_places(reader: csv.Reader, column: Str) -> Bool {
 
 // The columns are from and increment.
 pub fn read_increments(text: Str) -> Increments fails Invalid {
-  // Every row becomes one band.
+  // Every row that isn't blank becomes one band.
   claim if succeeds { result.bands.size == row_count(text) }
   claim if succeeds {
     every csv.Reader.decode<BandRow> returned row {
@@ -107,7 +116,7 @@ pub fn read_increments(text: Str) -> Increments fails Invalid {
 
 // The columns are lot, opening and reserve. An empty reserve means that there's none.
 pub fn read_lots(text: Str) -> BidBook fails Invalid {
-  // Every row becomes one lot, which has no bids yet.
+  // Every row that isn't blank becomes one lot, which has no bids yet.
   claim if succeeds {
     result.lot_count() == row_count(text) and result.bid_count() == 0
   }
@@ -141,7 +150,7 @@ pub fn read_lots(text: Str) -> BidBook fails Invalid {
 
 // Returns the book with the bids added. The columns are lot, bidder, maximum and placed.
 pub fn read_bids(text: Str, take book: BidBook) -> BidBook fails Invalid {
-  // Every row adds one bid, on its own lot, and the book loses nothing.
+  // Every row that isn't blank adds one bid, on its own lot, and the book loses nothing.
   claim if succeeds {
     result.bid_count() == (old book).bid_count() + row_count(text)
   }

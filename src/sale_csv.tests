@@ -145,6 +145,24 @@ test "a malformed row is refused" {
   expect bids_refusal("{header}1,\"Ann") == "a quote isn't closed, on line 2"
 }
 
+test "a row is only skipped if it has the header's number of cells, and nothing but spaces" {
+  (names, read) = each(
+    ("lot,bidder,maximum,placed,note\n1,Ann,300,{noon},", bids_refusal(_)),
+    ("lot,opening,reserve,note\n1,100,,", lots_refusal(_)),
+    ("from,increment,note\n0,10,", increments_refusal(_)),
+  )
+  size = names.lines()[0].count(",") + 1
+  var cells = List<Text>.filled(size, each("", "  ", "\"\"", "\" \""))
+  blank = cells.join(",")
+  expect read("{names}\n{blank}") == "accepted"
+  expect read("{blank}\n{names}").starts_with("the header has no column")
+  expect read("{names}\n{blank}\n{each("{blank},", cells[1..].join(","))}")
+    == "a row has a different number of cells than the header, on line 4"
+
+  cells[each(0..size)] = each("5", " x", "\t", "\u{a0}", "\"\"\"\"", "\",\"", "\"\n\"")
+  expect read("{names}\n{blank}\n{cells.join(",")}").ends_with(", on line 4")
+}
+
 test "stray quotes in an extra column can't swallow a row" {
   (open, close) = each(("\"", "\""), ("\"as before, by phone", "the big one, 12\""))
   end = each("\n", "\r\n")
@@ -251,10 +269,13 @@ fn model_cells(line: Str) -> List<Text> {
   cells.map(cell => "{cell.trim()}")
 }
 
-// Reads bids without the csv library. Every line below the header is one.
+// Reads bids without the csv library. Every line below the header is one, unless it's empty or a
+// blank row.
 fn model_book(text: Str) -> BidBook {
   var book = read_lots(lots)
-  for line in text.lines().filter(line => not line.is_empty())[1..] {
+  lines = text.lines().filter(line => not line.is_empty())
+  for line in lines[1..] {
+    if model_cells(line) == List.filled(model_cells(lines[0]).size, "") { continue }
     [lot, bidder, maximum, placed, ..] = model_cells(line) else panic("\"{line}\" isn't a bid")
     amount = Amount.read(maximum) else panic("\"{maximum}\" isn't an amount")
     book.add_bid(lot, Bid { bidder, maximum: amount, placed: Timestamp.parse(placed) })

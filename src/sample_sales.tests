@@ -55,6 +55,7 @@ pub data Layout {
   has_byte_order_mark: Bool,
   has_notes: Bool,
   has_blank_lines: Bool,
+  blank_rows: [Tick; 2],  // How many come after the header, and after each row.
   ends_in_line_break: Bool,
   uses_crlf: Bool,
   quotes_every_cell: Bool,
@@ -97,7 +98,10 @@ fn Layout.amount(self, cents: Int) -> Text {
 
 fn Layout.file(self, header: Str, note: Str, rows: [List<Text>]) -> Text {
   names = header.split(',').map(name => if @uses_capitals { name.upper_ascii() } else { "{name}" })
-  lines = [@line(names, "note")] + rows.map(row => @line(row, note))
+  blank_row = @line(List.filled(names.size, ""), "").replace("\t", " ")
+  lines = [@line(names, "note")]
+    + List.filled(@blank_rows[0], blank_row)
+    + rows.flat_map(row => [@line(row, note)] + List.filled(@blank_rows[1], blank_row))
   line_break = if @uses_crlf { "\r\n" } else { "\n" }
   var text: Text = if @has_byte_order_mark { "\u{feff}" } else { "" }
   text.add(lines.join(line_break.repeat(if @has_blank_lines { 2 } else { 1 })))
