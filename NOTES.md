@@ -33,8 +33,8 @@
    price. It may give the runner-up's maximum.
 9. The reason that's given for a result is true.
 10. No amount with more than two digits after its point is accepted from a file.
-11. When a bids file is accepted, every line below its header that isn't blank is exactly one bid in
-    the sale.
+11. When a bids file is accepted, every line below its header that isn't blank, or a blank row, is
+    exactly one bid in the sale.
 12. No sale has two lots whose names look alike.
 
 ## Other rules that a user would notice
@@ -59,7 +59,8 @@
 - Column names ignore case, and extra columns are ignored. But no two columns, even extra ones, may
   have the same name. The `reserve` column has to be there even if it's empty, so that a misspelled
   header can't sell a lot below its reserve.
-- An empty line is skipped, but a row of empty cells, such as `,,,`, is refused.
+- An empty line is skipped, but a line of just spaces is a row with too few cells, and is refused.
+  Only plain spaces leave a row blank, so one with a tab or a no-break space in it is refused too.
 - A line break in a cell is an LF or a CR.
 - An amount is refused, and never rounded, if it's above 92,233,720,368,547,758.07.
 - Times are compared to the nanosecond. There's no closing time, so every listed bid counts.

@@ -22,7 +22,9 @@ or lower, and counts from the time of the revision. Repeating the same maximum k
     Lot 5: sold to Ann for 400.00 (raised to the reserve)
     Lot 6: unsold (no maximum reached the reserve)
 
-Each file is UTF-8 CSV with a header row. Rows and columns may come in any order.
+Each file is UTF-8 CSV with a header row. Rows and columns may come in any order. A blank row below
+the header, such as `,,,`, is skipped if it has the header's number of cells and each is empty or
+only spaces. Line numbers in refusals still count it.
 
 | File | Columns | |
 |-|-|-|
@@ -97,9 +99,9 @@ that stands after revisions.
   lot. No lot in it ever has two bidders whose names it finds alike.
 - A `BidBook` never has two lots whose names it finds alike, and that's its only reason to refuse a
   lot.
-- When a file is accepted, it adds exactly as many bands, lots or bids as it has CSV rows. Each row
-  that was decoded is there with its values unchanged, and reading bids loses none of the earlier
-  ones.
+- When a file is accepted, it adds exactly as many bands, lots or bids as it has CSV rows that aren't
+  blank. Each row that was decoded is there with its values unchanged, and reading bids loses none
+  of the earlier ones.
 - No cell of an accepted bids file holds a line break, even in the header.
 - No amount that's decoded from an accepted file has more than two digits after its point.
 - Settling a lot never panics or overflows, however large the amounts.

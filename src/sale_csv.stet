@@ -232,13 +232,7 @@ fn next_row<Row: csv.Csv + Owned>(edit reader: csv.Reader, span: Span, amounts: 
     unread_rows(old reader).all(is_one_line)
   }
 
-  spec before = unread_rows(reader)
-  has_row = reader.next() catch e { fail Invalid { message: "{e}" } }
-  if not has_row { return none }
-  prove before == [before[0]] + unread_rows(reader)
-  prove before[0].size == reader.row.size
-  prove every i in 0..reader.row.size { before[0][i] == reader.row[i] }
-  prove if not has_line_break(reader.row) { is_one_line(before[0]) }
+  if not advance(edit reader) { return none }
   match span {
     :one_line => if has_line_break(reader.row) { fail invalid_at(reader.line, split_row) }
     :many_lines => {
@@ -255,6 +249,42 @@ fn next_row<Row: csv.Csv + Owned>(edit reader: csv.Reader, span: Span, amounts: 
   for column in amounts { check_places(reader, column) }
 
   row
+}
+
+// Moves to the next row that isn't blank, or returns false at the end of the text. The reader
+// refuses a row of the wrong size, even a blank one.
+fn advance(edit reader: csv.Reader) -> Bool fails Invalid {
+  proved require reader.separator_byte() == ',' and not reader.is_exact()
+
+  claim reader.separator_byte() == ',' and not reader.is_exact()
+  claim if succeeds { rows_left(old reader) == rows_left(reader) + Int(result) }
+  claim if succeeds and not result { unread_rows(reader).is_empty() }
+  claim if succeeds
+      and not (result and has_line_break(reader.row))
+      and unread_rows(reader).all(is_one_line) {
+    unread_rows(old reader).all(is_one_line)
+  }
+
+  loop {
+    invariant reader.separator_byte() == ',' and not reader.is_exact()
+    invariant rows_left(reader) == rows_left(old reader)
+    invariant if unread_rows(reader).all(is_one_line) { unread_rows(old reader).all(is_one_line) }
+
+    spec before = unread_rows(reader)
+    has_row = reader.next() catch e { fail Invalid { message: "{e}" } }
+    if not has_row { return false }
+    prove before == [before[0]] + unread_rows(reader)
+    prove before[0].size == reader.row.size
+    prove every i in 0..reader.row.size { before[0][i] == reader.row[i] }
+    prove if not has_line_break(reader.row) { is_one_line(before[0]) }
+    if reader.row.any(cell => cell.bytes.any(byte => byte != ' ')) {
+      prove is_filled(before[0])
+      return true
+    }
+
+    prove not is_filled(before[0])
+    prove is_one_line(before[0])
+  }
 }
 
 fn check_places(reader: csv.Reader, column: Str) fails Invalid {

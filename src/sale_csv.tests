@@ -155,12 +155,16 @@ test "a row is only skipped if it has the header's number of cells, and nothing 
   var cells = List<Text>.filled(size, each("", "  ", "\"\"", "\" \""))
   blank = cells.join(",")
   expect read("{names}\n{blank}") == "accepted"
-  expect read("{blank}\n{names}").starts_with("the header has no column")
   expect read("{names}\n{blank}\n{each("{blank},", cells[1..].join(","))}")
     == "a row has a different number of cells than the header, on line 4"
 
   cells[each(0..size)] = each("5", " x", "\t", "\u{a0}", "\"\"\"\"", "\",\"", "\"\n\"")
   expect read("{names}\n{blank}\n{cells.join(",")}").ends_with(", on line 4")
+}
+
+test "a blank row above the header is taken for the header, and refused" {
+  expect bids_refusal(",,,\n{header}") == "the header has no column \"lot\""
+  expect bids_refusal(" , , , \n{header}") == "two columns have the same name, on line 1"
 }
 
 test "stray quotes in an extra column can't swallow a row" {
