@@ -2,21 +2,7 @@
 
 ## Open questions about the spec
 
-- **Does a maximum below the opening price count as the runner-up?** Here it does, but the price
-  never falls below the opening price. With an opening price of 100 and an increment of 10, a
-  runner-up at 95 makes the price 105, and one at 50 leaves it at 100. A house that throws such bids
-  out would charge 100 for both.
-- **Who wins when equal maximums arrive at the very same instant?** Neither is earliest, and the
-  file's order mustn't decide. Here the bidder whose name sorts first by its bytes wins, and the
-  explanation says so, in case the house would rather draw lots.
-- **Which band gives the increment when a step crosses into the next band?** Here it's the band that
-  holds the runner-up's maximum. The price isn't rounded to a multiple of the increment.
-- **What makes two bids the same person's?** The files have only a name. Here two names that look
-  the same on one lot stop the sale until the house makes them equal or plainly different. `Ann Lee`
-  and `A. Lee` still bid against each other. So do `Νίκος` and `ΝΙΚΟΣ`, whose capitals drop the
-  accent, and `007` and `7`. A client number in `bidder`, always written one way, would be safer.
-- **Should a file have to end with a line break?** Here it needn't, as CSV allows. So a lots file
-  that's cut off inside its last reserve, as from `3000` to `30`, sells that lot too cheaply.
+None.
 
 ## Rules that must always hold
 
@@ -39,6 +25,16 @@
 
 ## Other rules that a user would notice
 
+- A maximum below the opening price counts as the runner-up's, but the price never falls below the
+  opening price. With an opening price of 100 and an increment of 10, a runner-up at 95 makes the
+  price 105, and one at 50 leaves it at 100.
+- Equal maximums at the same instant go to the bidder whose name sorts first by its bytes, and the
+  explanation says so.
+- The increment is from the band that holds the runner-up's maximum, even if the step crosses into
+  the next band. The price isn't rounded to a multiple of the increment.
+- The name is a bidder's only identity. So `Ann Lee` and `A. Lee` bid against each other, and so do
+  `Νίκος` and `ΝΙΚΟΣ`, whose capitals drop the accent, and `007` and `7`.
+- A file needn't end with a line break.
 - If a bidder leaves two different maximums on a lot at the same instant, the lower one stands, and
   the higher has no effect at all.
 - A bid can't be withdrawn, other than by removing its rows. A maximum or an increment of 0 is

@@ -32,6 +32,10 @@ only spaces. Line numbers in refusals still count it.
 | Lots | `lot`, `opening`, `reserve` | An empty `reserve` means none. Results follow this file's order. Two lots can't look alike, as `12A` and `12a` do. |
 | Increments | `from`, `increment` | A band runs from `from` up to the next band. The lowest starts from 0. |
 
+The name is a bidder's only identity, so someone who's written in two ways, such as `Ann Lee` and
+`A. Lee`, bids against themselves. It's safest to put a client number in `bidder`, always written one
+way, since `007` and `7` are two people too.
+
 Amounts are exact to two decimal places, and are written like `1500` or `1500.25`. A third digit
 after the point is refused even if it's a zero, since `1.500` may have been meant as 1500.
 
@@ -125,7 +129,7 @@ An `Outcome` keeps the sale's secrets. It's proved to stay exactly the same if y
 - **Noticing a damaged file.** Sample files with a slip at each place, or any pair of stray quotes,
   have to be refused or give the bid that's on each line. Quotes and line breaks in a column of
   notes have to be refused or change nothing. These go unnoticed: a file that's cut off between rows
-  or inside its last cell, a slip that leaves another valid amount, and a damaged lot or band
+  or inside its last cell, as when a reserve of `3000` becomes `30`, a slip that leaves another valid amount, and a damaged lot or band
   between two stray quotes, as described above.
 - **The wording, and the command's output and exit codes.** The proofs stop at the `Outcome`. For
   generated sales, the command has to print what the library says. For pairs of sales that differ
