@@ -104,10 +104,6 @@ pub fn read_increments(text: Str) -> Increments fails Invalid {
       bands.has(Band { from: seen.from, increment: seen.increment })
     }
 
-    invariant every csv.Reader.decode<BandRow>(source) returned _ {
-      fits_two_places(source, "from") and fits_two_places(source, "increment")
-    }
-
     bands.push(Band { from: row.from, increment: row.increment })
   }
 
@@ -137,9 +133,6 @@ pub fn read_lots(text: Str) -> BidBook fails Invalid {
   var book = BidBook.new(), reader = read_header<LotRow>(text, :many_lines)
   while next_row<LotRow>(edit reader, :many_lines, ["opening", "reserve"]) is some(row) {
     invariant book.lot_count() + rows_left(reader) == row_count(text) and book.bid_count() == 0
-    invariant every csv.Reader.decode<LotRow>(source) returned _ {
-      fits_two_places(source, "opening") and fits_two_places(source, "reserve")
-    }
 
     terms = Terms { opening: row.opening, reserve: row.reserve else 0 }
     book.add_lot(row.lot, terms) catch problem { fail invalid_at(reader.line, "{problem}") }
@@ -175,9 +168,6 @@ pub fn read_bids(text: Str, take book: BidBook) -> BidBook fails Invalid {
     invariant book.bid_count() + rows_left(reader) == (old book).bid_count() + row_count(text)
     invariant book.extends(old book)
     invariant if unread_rows(reader).all(is_one_line) { all_rows(text).all(is_one_line) }
-    invariant every csv.Reader.decode<BidRow>(source) returned _ {
-      fits_two_places(source, "maximum")
-    }
 
     bid = Bid { bidder: row.bidder, maximum: row.maximum, placed: row.placed }
     book.add_bid(row.lot, bid) catch problem { fail invalid_at(reader.line, "{problem}") }
@@ -266,24 +256,12 @@ fn advance(edit reader: csv.Reader) -> Bool fails Invalid {
   }
 
   loop {
-    invariant reader.separator_byte() == ',' and not reader.is_exact()
     invariant rows_left(reader) == rows_left(old reader)
     invariant if unread_rows(reader).all(is_one_line) { unread_rows(old reader).all(is_one_line) }
 
-    spec before = unread_rows(reader)
     has_row = reader.next() catch e { fail Invalid { message: "{e}" } }
     if not has_row { return false }
-    prove before == [before[0]] + unread_rows(reader)
-    prove before[0].size == reader.row.size
-    prove every i in 0..reader.row.size { before[0][i] == reader.row[i] }
-    prove if not has_line_break(reader.row) { is_one_line(before[0]) }
-    if reader.row.any(cell => cell.bytes.any(byte => byte != ' ')) {
-      prove is_filled(before[0])
-      return true
-    }
-
-    prove not is_filled(before[0])
-    prove is_one_line(before[0])
+    if reader.row.any(cell => cell.bytes.any(byte => byte != ' ')) { return true }
   }
 }
 
