@@ -33,8 +33,8 @@ only spaces. Line numbers in refusals still count it.
 | Increments | `from`, `increment` | A band runs from `from` up to the next band. The lowest starts from 0. |
 
 The name is a bidder's only identity, so someone who's written in two ways, such as `Ann Lee` and
-`A. Lee`, bids against themselves. It's safest to put a client number in `bidder`, always written one
-way, since `007` and `7` are two people too.
+`A. Lee`, bids against themselves. It's safest to put a client number in `bidder`, always written
+one way, since `007` and `7` are two people too.
 
 Amounts are exact to two decimal places, and are written like `1500` or `1500.25`. A third digit
 after the point is refused even if it's a zero, since `1.500` may have been meant as 1500.
@@ -44,8 +44,8 @@ line break is refused, in any column, since two stray quotes could hide a bid in
 
 In the lots and increments files, a quoted cell may run over several lines. It's refused if one of
 them could be another row: a line that has a number with no letters, and enough commas around it to
-be the `opening` or the `increment`. So two stray quotes there can still hide a row that's short of a
-cell, or whose own amount is missing or has letters in it, such as `500 GBP`.
+be the `opening` or the `increment`. So two stray quotes there can still hide a row that's short of
+a cell, or whose own amount is missing or has letters in it, such as `500 GBP`.
 
 The command exits with 0 once every lot is settled, sold or not. It exits with 1 if a file's contents
 are invalid, and then says why and settles nothing. 2 means a wrong command line, such as one that
@@ -103,10 +103,11 @@ that stands after revisions.
   lot. No lot in it ever has two bidders whose names it finds alike.
 - A `BidBook` never has two lots whose names it finds alike, and that's its only reason to refuse a
   lot.
-- When a file is accepted, it adds exactly as many bands, lots or bids as it has CSV rows that aren't
-  blank. Each row that was decoded is there with its values unchanged, and reading bids loses none
-  of the earlier ones.
-- No cell of an accepted bids file holds a line break, even in the header.
+- When a file is accepted, it adds exactly as many bands, lots or bids as it has CSV rows below its
+  header that aren't blank. Each row that was decoded is there with its values unchanged, and
+  reading bids loses none of the earlier ones.
+- No cell of an accepted bids file holds a line break, even in the header. That's why each line is
+  one bid, though the proofs count CSV rows, and only the tests count lines.
 - No amount that's decoded from an accepted file has more than two digits after its point.
 - Settling a lot never panics or overflows, however large the amounts.
 
@@ -129,8 +130,8 @@ An `Outcome` keeps the sale's secrets. It's proved to stay exactly the same if y
 - **Noticing a damaged file.** Sample files with a slip at each place, or any pair of stray quotes,
   have to be refused or give the bid that's on each line. Quotes and line breaks in a column of
   notes have to be refused or change nothing. These go unnoticed: a file that's cut off between rows
-  or inside its last cell, as when a reserve of `3000` becomes `30`, a slip that leaves another valid amount, and a damaged lot or band
-  between two stray quotes, as described above.
+  or inside its last cell, as when a reserve of `3000` becomes `30`; a slip that leaves another
+  valid amount; and a damaged lot or band between two stray quotes, as described above.
 - **The wording, and the command's output and exit codes.** The proofs stop at the `Outcome`. For
   generated sales, the command has to print what the library says. For pairs of sales that differ
   only in a secret, it has to print the same, even in a refusal. Nothing covers how long it takes.
