@@ -6,6 +6,9 @@ None.
 
 ## Rules that must always hold
 
+Rules 1 to 4, 8 and 9 are about the bids in force on a lot. A bid that has lapsed doesn't count, and
+one that's cut has the cut amount as its maximum.
+
 1. Nobody is charged more than their maximum. If they revised it, that means the latest one.
 2. A lot is sold exactly when some maximum reaches both the reserve and the opening price, and it's
    never sold for less than either.
@@ -16,12 +19,25 @@ None.
 6. The order in which the bids are listed never changes a result.
 7. No bid is silently dropped: input that can't be understood settles nothing.
 8. A result never names a loser, and gives the winner's maximum or the reserve only when that's the
-   price. It may give the runner-up's maximum.
+   price. It may give the runner-up's maximum. It says nothing of limits or groups, but for
+   `no bids left in force`.
 9. The reason that's given for a result is true.
 10. No amount with more than two digits after its point is accepted from a file.
 11. When a bids file is accepted, every line below its header that isn't blank, or a blank row, is
-    exactly one bid in the sale.
+    exactly one bid in the sale. In the same way, each is one limit in a limits file, and one lot of
+    a group in an either/or file.
 12. No sale has two lots whose names look alike.
+13. Nobody's prices add up to more than their limit, and nobody buys two lots of one group.
+14. Lots are sold in their listed order, and on each, revisions are worked out first. Then a bid
+    lapses if its bidder has bought another lot from a group of theirs that holds this one, or else
+    if nothing is left of their limit. Otherwise, if less is left than its maximum, it's cut to
+    what's left and keeps its time. Nothing else cuts a bid or makes it lapse, whatever the order of
+    rows in the bids, limits and either/or files.
+15. A statement agrees with the results, and names no other bidder.
+16. A slip never quietly frees someone from an instruction. A limit, a group or a statement is only
+    for a name that has bid under exactly that spelling, and that looks like no other bidder's in
+    the sale. Nobody has two limits, or two groups whose names look alike. A group has at least two
+    lots, and its bidder has bid on each.
 
 ## Other rules that a user would notice
 
@@ -40,7 +56,7 @@ None.
 - A bid can't be withdrawn, other than by removing its rows. A maximum or an increment of 0 is
   refused, but an opening price may be 0.
 - The reserve may be below the opening price, and then has no effect.
-- A refusal may name a lot or a bidder, but doesn't quote a maximum or a reserve.
+- A refusal may name a lot or a bidder, but doesn't quote a maximum, a reserve or a limit.
 - Lots and bidders are matched by their exact text. The CSV reader trims the spaces around a cell,
   and refuses a name that holds control characters, or has nothing visible in it.
 - A `BidBook`, and so the command, refuses two bidders on one lot whose names look the same, since
@@ -60,3 +76,14 @@ None.
 - A line break in a cell is an LF or a CR.
 - An amount is refused, and never rounded, if it's above 92,233,720,368,547,758.07.
 - Times are compared to the nanosecond. There's no closing time, so every listed bid counts.
+- A lot that's bought for 0.00 uses up its groups. A limit of 0 makes even a bid on such a lot lapse.
+- A statement gives just the price of a lot that was bought, even if the bid was cut. It says
+  `not bought` whether the lot went to someone else or stayed unsold.
+- A statement's total is exact even if it's above the largest amount.
+- The name after `--statement` isn't trimmed, so one with a space at its end is refused.
+- A name that has no bid, but looks like one that has, is refused as a lookalike, naming both.
+- A group's name follows the rules for a bidder's: it can't be blank or hold control characters.
+- A group with only one lot, or whose name looks like an earlier group's, is refused on the line of
+  its first row. That's checked last, so a fault in any single row is reported first.
+- Once a bidder has a limit or a group, a `BidBook` refuses a later bid, on any lot, under a name
+  that looks like theirs.
