@@ -8,6 +8,8 @@ import ./src/bid_book
 import ./src/bids
 import ./src/explain as words
 import ./src/increments as bands
+import ./src/instructions
+import ./src/ledger
 import ./src/money
 import ./src/sale_csv
 
@@ -28,8 +30,9 @@ pub type Step = auction.Step
 pub type UnsoldReason = auction.UnsoldReason
 
 pub type BidBook = bid_book.BidBook
-pub type LotResult = bid_book.LotResult
+pub type LotResult = ledger.LotResult
 pub type LotProblem = bid_book.LotProblem
+pub type InstructionProblem = instructions.InstructionProblem
 
 pub type Invalid = sale_csv.Invalid
 

@@ -9,7 +9,12 @@ pub data Terms { opening: Money, reserve: Money = 0 }
 
 pub type Outcome = sold(Sale) | unsold(UnsoldReason)
 pub data Sale { winner: Text, price: Money, reason: PriceReason }
-pub type UnsoldReason = no_bids | below_opening | below_reserve
+
+pub type UnsoldReason =
+  | no_bids
+  | below_opening
+  | below_reserve
+  | none_in_force  // Every bid has lapsed, which only a BidBook can find.
 
 pub type PriceReason =
   | only_bidder

@@ -1,14 +1,23 @@
-// A whole sale: its lots, and the bids that have been left on each.
-import ./auction { Outcome, Terms, settle }
+// A whole sale: its lots, the bids that have been left on each, and the bidders' instructions.
+import ./auction { Terms, settle }
 import ./bids { Bid }
 import ./increments { Increments }
+import ./instructions { InstructionProblem, Instructions }
+import ./ledger { Ledger, LotResult }
+import ./money { Money }
 import ./names { appearance }
+import ./roster { Roster }
 
 // The bids are secret, so other modules can only add to them and ask for the results.
 pub type BidBook {
   lots: Map<Text, Lot>,
   lot_spellings: Map<Text, Text> = Map(),      // Each lot's name, by its appearance.
   spellings: Map<(Text, Text), Text> = Map(),  // Each bidder's name, by its lot and its appearance.
+  instructions: Instructions = Instructions {},
+  instructed: Map<Text, Text> = Map(),  // Each name that has an instruction, by its appearance.
+
+  // This is only kept from the first instruction on, since it slows a sale down by a third.
+  roster: Roster? = none,
 }
   // No two lots look alike, so no item is sold twice under two spellings.
   claim every lot, _ in @lots {
@@ -41,13 +50,12 @@ pub spec fn is_lookalike(name: Text, other: Text) -> Bool {
   name != other and appearance(name) == appearance(other)
 }
 
-pub data LotResult { lot: Text, outcome: Outcome }
-
 pub type LotProblem =
   | repeated_lot(Text)
   | unknown_lot(Text)
   | lookalike_bidder(name: Text, earlier: Text)
   | lookalike_lot(name: Text, earlier: Text)
+  | lookalike_of_instructed(name: Text, earlier: Text)
 
 pub LotProblem is Shown {
   fn text(self) -> Text {
@@ -58,6 +66,8 @@ pub LotProblem is Shown {
         "\"{name}\" looks like \"{earlier}\", who also bid on this lot"
       :lookalike_lot(name, earlier) =>
         "lot \"{name}\" looks like lot \"{earlier}\", which is already listed"
+      :lookalike_of_instructed(name, earlier) =>
+        "\"{name}\" looks like \"{earlier}\", who has a limit or a group"
     }
   }
 }
@@ -106,7 +116,8 @@ pub fn BidBook.add_lot(edit self, lot: Str, terms: Terms) fails LotProblem {
 pub fn BidBook.add_bid(edit self, lot: Str, take bid: Bid) fails LotProblem {
   claim succeeds
     == ((old @lots).get(lot) is some(before)
-      and every other in before.bids { not is_lookalike(bid.bidder, other.bidder) })
+      and every other in before.bids { not is_lookalike(bid.bidder, other.bidder) }
+      and every name, _ in (old @instructions).limits { not is_lookalike(bid.bidder, name) })
   claim if fails { identical(self, old self) }
   claim if succeeds and (old @lots).get(lot) is some(before) {
     @lots.get(lot) is some(after)
@@ -118,20 +129,50 @@ pub fn BidBook.add_bid(edit self, lot: Str, take bid: Bid) fails LotProblem {
 
   edit entry = @lots.get(lot) else fail :unknown_lot(lot)
 
+  // If Ann has a limit, she mustn't get around it as ann.
+  key = appearance(bid.bidder)
+  if @instructed.get(key) is some(name) and name != bid.bidder {
+    fail :lookalike_of_instructed(bid.bidder, name)
+  }
+
   // If Ann and ann are one person, she'd bid against herself. If they're two, merging them would
   // lose a bid. Only the house can tell.
-  spelling = @spellings.get_or_insert((lot, appearance(bid.bidder)), bid.bidder)
+  spelling = @spellings.get_or_insert((lot, key), bid.bidder)
   if spelling != bid.bidder { fail :lookalike_bidder(bid.bidder, spelling) }
+  if edit @roster is some(roster) { roster.add(bid.bidder) }
   entry.bids.push(bid)
+}
+
+// Sets the most that a bidder's prices may add up to. They have to have a bid already.
+pub fn BidBook.add_limit(edit self, bidder: Str, limit: Money) fails InstructionProblem {
+  @check_bidder(bidder)
+  if @instructions.limits.has(bidder) { fail :repeated_limit(bidder) }
+  @instructions.limits[bidder] = limit
+  @instructed[appearance(bidder)] = bidder
+}
+
+fn BidBook.check_bidder(edit self, bidder: Str) fails InstructionProblem {
+  if @roster is none { @roster = @new_roster() }
+  if @roster is some(roster) { roster.check(bidder) }
+}
+
+fn BidBook.new_roster(self) -> Roster {
+  var roster = Roster.new()
+  for _, name in @spellings { roster.add(name) }
+  roster
 }
 
 // Returns a result for each lot, in the order that the lots were added.
 pub fn BidBook.results(self, increments: Increments) -> List<LotResult> {
   claim result.map(each => each.lot) == @lots.keys()
-  claim every each in result {
-    @lots.get(each.lot) is some(entry)
-      and each.outcome == settle(entry.terms, increments, entry.bids)
+  claim if @instructions.is_empty() {
+    every each in result {
+      @lots.get(each.lot) is some(entry)
+        and each.outcome == settle(entry.terms, increments, entry.bids)
+    }
   }
 
-  @lots.map((lot, entry) => LotResult { lot, outcome: settle(entry.terms, increments, entry.bids) })
+  var ledger = Ledger.new(@instructions)
+  for lot, entry in @lots { ledger.sell(lot, entry.terms, increments, entry.bids) }
+  ledger.results
 }

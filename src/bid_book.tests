@@ -1,4 +1,5 @@
 import ./auction { Sale }
+import ./explain { explain }
 import ./helpers { bid }
 import ./increments { Band }
 
@@ -59,4 +60,68 @@ test "a name in capitals, or typed on another keyboard, can't bid against its ow
   book.add_lot("1", Terms { opening: 100 })
   book.add_bid("1", bid(name, 300, 1))
   expect book.add_bid("1", bid(other, 400, 2)) fails :lookalike_bidder(_, _)
+}
+
+// Lists the lots "1" to "3", which open at 100, and adds each bid to its lot.
+fn book_of(bids: [(Str, Bid)]) -> BidBook {
+  var book = BidBook.new()
+  for lot in ["1", "2", "3"] { book.add_lot(lot, Terms { opening: 100 }) }
+  for (lot, bid) in bids { book.add_bid(lot, bid) }
+  book
+}
+
+fn tens() -> Increments { Increments.new([Band { from: 0, increment: 10 }]) }
+
+fn BidBook.words(self) -> List<Text> { @results(tens()).map(each => explain(each.outcome)) }
+
+test "a purchase uses up its price, and later bids are cut to what's left or lapse" {
+  var book = book_of(["1", "2", "3"].map(lot => (lot, bid("Ann", 300, 1))))
+  book.add_bid("2", bid("Bob", 145, 2))
+  book.add_limit("Ann", 250)
+  expect book.words() == [
+    "sold to Ann for 100.00 (the opening price, as the only bidder)",
+    "sold to Ann for 150.00 (their maximum, less than an increment of 10.00 above the runner-up's 145.00)",
+    "unsold (no bids left in force)",
+  ]
+}
+
+test "a lapsed bid raises nobody's price, and a cut one may fall below the opening price" {
+  var book =
+    book_of([("1", bid("Ann", 300, 1)), ("1", bid("Bob", 500, 2)), ("2", bid("Cy", 300, 1))])
+  book.add_limit("Ann", 0)
+  book.add_limit("Cy", 99.99)
+  expect book.words() == [
+    "sold to Bob for 100.00 (the opening price, as the only bidder)",
+    "unsold (no maximum reached the opening price)",
+    "unsold (no bids)",
+  ]
+}
+
+test "a limit needs a name that has bid, and that looks like no other in the sale" {
+  var book =
+    book_of([("1", bid("Ann", 300, 1)), ("2", bid("ann", 300, 1)), ("2", bid("Bob", 5, 1))])
+  expect book.add_limit("Cy", 5) fails :unknown_bidder("Cy")
+  expect book.add_limit("BOB", 5) fails :ambiguous_bidder("BOB", "Bob")
+  expect book.add_limit("Ann", 5) fails :ambiguous_bidder("Ann", "ann")
+  expect book.add_limit("ann", 5) fails :ambiguous_bidder("ann", "Ann")
+  expect book.instructions.is_empty()
+  book.add_limit("Bob", 5)
+  expect book.add_limit("Bob", each(5, 6)) fails :repeated_limit("Bob")
+}
+
+test "bids may follow a limit, but not under a name that looks like its bidder's" {
+  var book = book_of([("1", bid("Ann", 300, 1))])
+  book.add_limit("Ann", 100)
+  before = copy book
+  expect book.add_bid("2", bid("ann", 300, 1)) fails :lookalike_of_instructed("ann", "Ann")
+  expect book == before
+
+  book.add_bid("2", bid("Ann", 300, 1))
+  expect book.words()[1] == "unsold (no bids left in force)"
+  for (lot, name) in [("1", "Bob"), ("2", "bob"), ("3", "Cy")] {
+    book.add_bid(lot, bid(name, 5, 1))
+  }
+
+  expect book.add_limit("Bob", 5) fails :ambiguous_bidder("Bob", "bob")
+  expect book.add_limit("Cy", 5) succeeds
 }

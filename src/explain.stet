@@ -26,4 +26,5 @@ table unsold_words(reason: UnsoldReason) -> Str {
   :no_bids       => "no bids"
   :below_opening => "no maximum reached the opening price"
   :below_reserve => "no maximum reached the reserve"
+  :none_in_force => "no bids left in force"
 }

@@ -23,4 +23,5 @@ test "an unsold lot says what was missing" {
   expect explain(:unsold(:no_bids)) == "unsold (no bids)"
   expect explain(:unsold(:below_opening)) == "unsold (no maximum reached the opening price)"
   expect explain(:unsold(:below_reserve)) == "unsold (no maximum reached the reserve)"
+  expect explain(:unsold(:none_in_force)) == "unsold (no bids left in force)"
 }

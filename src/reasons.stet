@@ -6,6 +6,7 @@ pub spec fn is_why_unsold(reason: UnsoldReason, terms: Terms, bids: [Bid]) -> Bo
     :no_bids => bids.is_empty()
     :below_opening => not bids.is_empty() and not is_reached(terms.opening, bids)
     :below_reserve => is_reached(terms.opening, bids) and not is_reached(terms.reserve, bids)
+    :none_in_force => false
   }
 }
 
