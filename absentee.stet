@@ -55,3 +55,8 @@ pub fn read_lots(text: Str) -> BidBook fails Invalid { sale_csv.read_lots(text) 
 pub fn read_bids(text: Str, take book: BidBook) -> BidBook fails Invalid {
   sale_csv.read_bids(text, book)
 }
+
+// Reads CSV with the columns bidder and limit. Returns the book with those limits added.
+pub fn read_limits(text: Str, take book: BidBook) -> BidBook fails Invalid {
+  sale_csv.read_limits(text, book)
+}

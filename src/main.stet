@@ -1,9 +1,10 @@
-// absentee BIDS --lots FILE --increments FILE
+// absentee BIDS --lots FILE --increments FILE [--limits FILE]
 //
-// Reads the three files, and prints one line for each lot.
+// Reads the files, and prints one line for each lot.
 import cli
 import io
 import system
+import ./bid_book { BidBook }
 import ./explain { explain }
 import ./sale_csv { Invalid }
 
@@ -12,22 +13,41 @@ data Options {
   bids: cli.File,        // CSV with the columns lot, bidder, maximum and placed
   lots: cli.File,        // CSV with the columns lot, opening and reserve
   increments: cli.File,  // CSV with the columns from and increment
+  limits: cli.File?,     // CSV with the columns bidder and limit
 }
 
 Options is cli.Cli {
-  bids as "BIDS", lots as "--lots FILE", increments as "--increments FILE"
+  bids as "BIDS",
+  lots as "--lots FILE",
+  increments as "--increments FILE",
+  limits as "--limits FILE"
 }
 
 // Reads a file and parses it. If its contents are invalid, the failure names the file.
 fn load<T: Owned>(file: cli.File, parse: fn(Str) -> T fails Invalid) -> T {
   text = io.read_text(file.path())
-  parse(text) catch problem { fail Invalid { message: "{file.text()}: {problem}" } }
+  parse(text) catch problem { fail invalid_in(file, problem) }
+}
+
+// Does the same for a file that adds to a book. A closure for `load` would copy the whole book.
+fn load_into(
+  take book: BidBook,
+  file: cli.File,
+  parse: fn(Str, take BidBook) -> BidBook fails Invalid,
+) -> BidBook {
+  text = io.read_text(file.path())
+  parse(text, book) catch problem { fail invalid_in(file, problem) }
+}
+
+fn invalid_in(file: cli.File, problem: Invalid) -> Invalid {
+  Invalid { message: "{file.text()}: {problem}" }
 }
 
 fn report(options: Options) -> Text {
   increments = load(options.increments, sale_csv.read_increments)
   lots = load(options.lots, sale_csv.read_lots)
-  book = load(options.bids, text => sale_csv.read_bids(text, lots))
+  var book = load_into(lots, options.bids, sale_csv.read_bids)
+  if options.limits is some(file) { book = load_into(book, file, sale_csv.read_limits) }
   book.results(increments).map(each => "Lot {each.lot}: {explain(each.outcome)}\n").join("")
 }
 

@@ -279,3 +279,113 @@ test "a refusal's line number counts the blank rows above it" with scenarios {
     }
   })
 }
+
+// Writes a sale whose lots open at 100. A bid is a lot, a name and a maximum, as in "1,Ann,300".
+// Bob's are placed an hour after anyone else's.
+fn write_sale(lots: [Str], offers: [Str]) {
+  write_rows("lots.csv", "lot,opening,reserve", lots.map(lot => "{lot},100,").join(" "))
+  write_file(
+    "bids.csv",
+    "lot,bidder,maximum,placed\n"
+      + offers
+        .map(offer => {
+          "{offer},2027-01-05T{if offer.contains("Bob") { "10" } else { "09" }}:00:00Z\n"
+        })
+        .join(""),
+  )
+}
+
+// `rows` has a space between each row and the next.
+fn write_rows(path: Str, header: Str, rows: Str) {
+  write_file(path, "{header}\n{rows.replace(" ", "\n")}")
+}
+
+// Writes the limits file, and returns the option that names it.
+fn limits(rows: Str) -> Text {
+  write_rows("limits.csv", "bidder,limit", rows)
+  "--limits limits.csv"
+}
+
+fn run_with(options: Str) -> CommandResult { run_command("{arguments} {options}") }
+
+fn printed(lines: [Str]) -> CommandResult { CommandResult { stdout: "{lines.join("\n")}\n" } }
+
+fn refused(message: Str) -> CommandResult {
+  CommandResult { exit_code: 1, stderr: "absentee: {message}\n" }
+}
+
+fn write_four_lots() {
+  write_sale(
+    ["1", "2", "3", "4"],
+    ["1,Ann,300", "2,Ann,300", "3,Ann,300", "4,Ann,300", "1,Bob,200", "2,Bob,250", "3,Bob,185"],
+  )
+}
+
+test "a limit cuts a bidder's later bids, and then makes them lapse" with scenarios {
+  with_tool(() => {
+    write_four_lots()
+    expect run_with(limits("Ann,400")) == printed([
+      "Lot 1: sold to Ann for 210.00 (one increment of 10.00 above the runner-up's 200.00)",
+      "Lot 2: sold to Bob for 200.00 (one increment of 10.00 above the runner-up's 190.00)",
+      "Lot 3: sold to Ann for 190.00 (their maximum, less than an increment of 10.00 above the runner-up's 185.00)",
+      "Lot 4: unsold (no bids left in force)",
+    ])
+  })
+}
+
+test "a cut bid keeps its time, which is that of its last revision" with scenarios {
+  with_tool(() => {
+    write_sale(["1"], ["1,Ann,300", "1,Bob,200"])
+    expect run_with(limits("Ann,200"))
+      == printed(["Lot 1: sold to Ann for 200.00 (the earliest of equal maximums)"])
+
+    write_file(
+      "bids.csv",
+      "lot,bidder,maximum,placed\n{ann}\n{bob}\n1,Ann,500,2027-01-05T11:00:00Z",
+    )
+    expect run_with(limits("Ann,200"))
+      == printed(["Lot 1: sold to Bob for 200.00 (the earliest of equal maximums)"])
+  })
+}
+
+test "a slip in the limits file settles nothing, and its limit isn't quoted" with scenarios {
+  (rows, message) = each(
+    ("Anne,400", "\"Anne\" has no bid in this sale, on line 2"),
+    ("Ann,", "limit: is empty, but must be a number with at most 2 decimal places, on line 2"),
+    ("Ann,1.500", "limit: must be a number with at most 2 decimal places, on line 2"),
+    ("Ann,-400", "limit: can't be negative, on line 2"),
+    ("Ann,400 Ann,400", "\"Ann\" already has a limit, on line 3"),
+    ("Bob,400 , ANN,400", "\"ANN\" looks like \"Ann\", who has bid in this sale, on line 4"),
+    (
+      "\"Ann,400 Bob\",400",
+      "a cell holds a line break (a limit has to be on one line, and so does the header), on line 2",
+    ),
+  )
+
+  with_tool(() => {
+    write_four_lots()
+    expect run_with(limits(rows)) == refused("limits.csv: {message}")
+  })
+}
+
+test "lookalikes on different lots only matter once one of them is named" with scenarios {
+  with_tool(() => {
+    write_sale(["1", "2"], ["1,Ann,300", "2,ann,300"])
+    expect run_with(each("", limits(""))) == printed([
+      "Lot 1: sold to Ann for 100.00 (the opening price, as the only bidder)",
+      "Lot 2: sold to ann for 100.00 (the opening price, as the only bidder)",
+    ])
+
+    message = "\"Ann\" looks like \"ann\", who has bid in this sale"
+    expect run_with(limits("Ann,100")) == refused("limits.csv: {message}, on line 2")
+  })
+}
+
+test "an optional file or name can't be given twice" with scenarios {
+  with_tool(() => {
+    option = limits("Ann,400")
+    result = run_with("{option} {option}")
+    expect result.exit_code == 2 and result.stdout == ""
+    expect result.stderr.contains("was given twice")
+  })
+}

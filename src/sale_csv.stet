@@ -18,12 +18,11 @@ pub Invalid is Shown {
 }
 
 const hidden_rows = "a quoted cell seems to hold other rows"
-const split_row = "a cell holds a line break (a bid has to be on one line, and so does the header)"
 const too_many_places = "must be a number with at most 2 decimal places"
 
 // How far a file's rows, and its header, may run. Over several lines, a row that's hidden by stray
-// quotes can only be guessed at, so that isn't allowed of bids.
-type Span = one_line | many_lines
+// quotes can only be guessed at, so that isn't allowed of bids or instructions.
+type Span = one_line(row_name: Str) | many_lines
 
 // Names are printed in the results, where a line break could forge another lot's result.
 type Name = Text where is_printable(it), "can't be blank or hold control characters"
@@ -31,10 +30,12 @@ type Name = Text where is_printable(it), "can't be blank or hold control charact
 data BandRow { from: Money, increment: PositiveMoney }
 data LotRow { lot: Name, opening: Money, reserve: Money? }
 data BidRow { lot: Name, bidder: Name, maximum: PositiveMoney, placed: Timestamp }
+data LimitRow { bidder: Name, limit: Money }
 
 BandRow is csv.Csv
 LotRow is csv.Csv
 BidRow is csv.Csv
+LimitRow is csv.Csv
 
 // The header and the rows below it, by the grammar of CSV and not by any reader.
 pub spec fn all_rows(text: Str) -> List<List<List<u8>>> {
@@ -163,8 +164,9 @@ pub fn read_bids(text: Str, take book: BidBook) -> BidBook fails Invalid {
     every csv.Reader.decode<BidRow>(source) returned _ { fits_two_places(source, "maximum") }
   }
 
-  var reader = read_header<BidRow>(text, :one_line)
-  while next_row<BidRow>(edit reader, :one_line, ["maximum"]) is some(row) {
+  span = Span.one_line("a bid")
+  var reader = read_header<BidRow>(text, span)
+  while next_row<BidRow>(edit reader, span, ["maximum"]) is some(row) {
     invariant book.bid_count() + rows_left(reader) == (old book).bid_count() + row_count(text)
     invariant book.extends(old book)
     invariant if unread_rows(reader).all(is_one_line) { all_rows(text).all(is_one_line) }
@@ -176,17 +178,30 @@ pub fn read_bids(text: Str, take book: BidBook) -> BidBook fails Invalid {
   book
 }
 
+// Returns the book with the limits added. The columns are bidder and limit.
+pub fn read_limits(text: Str, take book: BidBook) -> BidBook fails Invalid {
+  span = Span.one_line("a limit")
+  var reader = read_header<LimitRow>(text, span)
+  while next_row<LimitRow>(edit reader, span, ["limit"]) is some(row) {
+    book.add_limit(row.bidder, row.limit) catch problem {
+      fail invalid_at(reader.line, "{problem}")
+    }
+  }
+
+  book
+}
+
 fn read_header<Row: csv.Csv>(text: Str, span: Span) -> csv.Reader fails Invalid {
   claim if succeeds { rows_left(result) == row_count(text) }
   claim if succeeds { result.separator_byte() == ',' and not result.is_exact() }
-  claim if succeeds and span is :one_line and unread_rows(result).all(is_one_line) {
+  claim if succeeds and span is :one_line(_) and unread_rows(result).all(is_one_line) {
     all_rows(text).all(is_one_line)
   }
 
   var reader = csv.named_reader(text, ',') catch e { fail Invalid { message: "{e}" } }
   columns = csv.column_names<Row>()
   match span {
-    :one_line => if has_line_break(reader.names) { fail invalid_at(reader.line, split_row) }
+    :one_line(name) => if has_line_break(reader.names) { fail split_row(reader.line, name) }
     :many_lines => if header_hides_rows(reader.names, columns.size) {
       fail invalid_at(reader.line, hidden_rows)
     }
@@ -218,13 +233,13 @@ fn next_row<Row: csv.Csv + Owned>(edit reader: csv.Reader, span: Span, amounts: 
     }
   }
 
-  claim if succeeds and span is :one_line and unread_rows(reader).all(is_one_line) {
+  claim if succeeds and span is :one_line(_) and unread_rows(reader).all(is_one_line) {
     unread_rows(old reader).all(is_one_line)
   }
 
   if not advance(edit reader) { return none }
   match span {
-    :one_line => if has_line_break(reader.row) { fail invalid_at(reader.line, split_row) }
+    :one_line(name) => if has_line_break(reader.row) { fail split_row(reader.line, name) }
     :many_lines => {
       amount_at = reader.names.find(amounts[0]) else panic("read_header found every column")
       if hides_rows(reader.row, amount_at) { fail invalid_at(reader.line, hidden_rows) }
@@ -286,6 +301,11 @@ fn has_long_fraction(cell: [u8]) -> Bool {
 
 fn invalid_at(line: Int, message: Str) -> Invalid {
   Invalid { message: "{message}, on line {line}" }
+}
+
+fn split_row(line: Int, row_name: Str) -> Invalid {
+  rule = "{row_name} has to be on one line, and so does the header"
+  invalid_at(line, "a cell holds a line break ({rule})")
 }
 
 fn is_printable(name: Str) -> Bool {
