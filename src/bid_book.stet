@@ -15,6 +15,8 @@ pub type BidBook {
   spellings: Map<(Text, Text), Text> = Map(),  // Each bidder's name, by its lot and its appearance.
   instructions: Instructions = Instructions {},
   instructed: Map<Text, Text> = Map(),  // Each name that has an instruction, by its appearance.
+  // Each group's name, by its bidder and its appearance.
+  group_spellings: Map<(Text, Text), Text> = Map(),
 
   // This is only kept from the first instruction on, since it slows a sale down by a third.
   roster: Roster? = none,
@@ -117,7 +119,7 @@ pub fn BidBook.add_bid(edit self, lot: Str, take bid: Bid) fails LotProblem {
   claim succeeds
     == ((old @lots).get(lot) is some(before)
       and every other in before.bids { not is_lookalike(bid.bidder, other.bidder) }
-      and every name, _ in (old @instructions).limits { not is_lookalike(bid.bidder, name) })
+      and every _, name in old @instructed { not is_lookalike(bid.bidder, name) })
   claim if fails { identical(self, old self) }
   claim if succeeds and (old @lots).get(lot) is some(before) {
     @lots.get(lot) is some(after)
@@ -149,6 +151,33 @@ pub fn BidBook.add_limit(edit self, bidder: Str, limit: Money) fails Instruction
   if @instructions.limits.has(bidder) { fail :repeated_limit(bidder) }
   @instructions.limits[bidder] = limit
   @instructed[appearance(bidder)] = bidder
+}
+
+// Lets a bidder buy at most one of `lots`. They have to have a bid on each already.
+pub fn BidBook.add_group(edit self, bidder: Str, group: Str, lots: Set<Text>)
+    fails InstructionProblem {
+  for lot in lots { @check_bid(bidder, lot) }
+
+  // If clocks and Clocks were meant as one group, the bidder could buy a lot of each.
+  key: (Text, Text) = (bidder, appearance(group))
+  if @group_spellings.get(key) is some(earlier) {
+    if earlier == group { fail :repeated_group(bidder, group) }
+    fail :lookalike_group(bidder, group, earlier)
+  }
+
+  if lots.size < 2 { fail :too_few_lots(bidder, group) }
+  for lot in lots {
+    @instructions.groups.get_or_insert((bidder, lot), []).push(group)
+  }
+
+  @group_spellings[key] = group
+  @instructed[appearance(bidder)] = bidder
+}
+
+// Refuses a lot that can't be in one of this bidder's groups.
+internal fn BidBook.check_bid(edit self, bidder: Str, lot: Str) fails InstructionProblem {
+  @check_bidder(bidder)
+  if not @spellings.has((lot, appearance(bidder))) { fail :no_bid_on_lot(bidder, lot) }
 }
 
 fn BidBook.check_bidder(edit self, bidder: Str) fails InstructionProblem {

@@ -75,7 +75,7 @@ fn tens() -> Increments { Increments.new([Band { from: 0, increment: 10 }]) }
 fn BidBook.words(self) -> List<Text> { @results(tens()).map(each => explain(each.outcome)) }
 
 test "a purchase uses up its price, and later bids are cut to what's left or lapse" {
-  var book = book_of(["1", "2", "3"].map(lot => (lot, bid("Ann", 300, 1))))
+  var book = anns_book()
   book.add_bid("2", bid("Bob", 145, 2))
   book.add_limit("Ann", 250)
   expect book.words() == [
@@ -124,4 +124,54 @@ test "bids may follow a limit, but not under a name that looks like its bidder's
 
   expect book.add_limit("Bob", 5) fails :ambiguous_bidder("Bob", "bob")
   expect book.add_limit("Cy", 5) succeeds
+}
+
+// Ann alone bids 300 on each lot.
+fn anns_book() -> BidBook {
+  book_of(["1", "2", "3"].map(lot => (lot, bid("Ann", 300, 1))))
+}
+
+fn lots(names: Str) -> Set<Text> { Set.of(names.words().map(name => "{name}")) }
+
+fn BidBook.winners(self) -> Text {
+  @results(tens())
+    .map(each => if each.outcome is :sold(sale) { sale.winner } else { "-" })
+    .join(" ")
+}
+
+test "a purchase makes a bid lapse only if one group holds both lots" {
+  var book = anns_book()
+  book.add_group("Ann", "a", lots("1 2"))
+  book.add_group("Ann", "b", lots("2 3"))
+  expect book.winners() == "Ann - Ann"
+  book.add_group("Ann", "c", lots("3 1"))
+  expect book.winners() == "Ann - -"
+}
+
+test "a group's name is its bidder's own, and losing a lot doesn't use the group up" {
+  var book = anns_book()
+  for lot in ["1", "2", "3"] { book.add_bid(lot, bid("Bob", 400, 2)) }
+  book.add_group("Ann", "a", lots("1 2 3"))
+  book.add_group("Bob", each("a", "A"), lots("1 2"))
+  expect book.winners() == "Bob Ann Bob"
+}
+
+test "a group needs a name of its own, and two lots that its bidder has bid on" {
+  var book = anns_book()
+  for lot in ["1", "2"] { book.add_bid(lot, bid("Bob", 5, 2)) }
+  book.add_group("Ann", "a", lots("1 2"))
+  before = copy book
+  expect book.add_group("Cy", "a", lots("1 2")) fails :unknown_bidder("Cy")
+  expect book.add_group("ann", "b", lots("1 2")) fails :ambiguous_bidder("ann", "Ann")
+  expect book.add_group("Bob", "a", lots("1 2 {each(3, 4)}")) fails :no_bid_on_lot("Bob", _)
+  expect book.add_group("Ann", "a", lots("2 3")) fails :repeated_group("Ann", "a")
+  expect book.add_group("Ann", "A", lots("2 3")) fails :lookalike_group("Ann", "A", "a")
+  expect book.add_group("Ann", "b", lots(each("", "1", "1 1"))) fails :too_few_lots("Ann", "b")
+  expect book == before
+}
+
+test "a bidder can't get around a group under a name that looks like theirs" {
+  var book = book_of([("1", bid("Ann", 300, 1)), ("2", bid("Ann", 300, 1))])
+  book.add_group("Ann", "a", lots("1 2"))
+  expect book.add_bid("3", bid("ann", 300, 1)) fails :lookalike_of_instructed("ann", "Ann")
 }
