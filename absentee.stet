@@ -60,3 +60,8 @@ pub fn read_bids(text: Str, take book: BidBook) -> BidBook fails Invalid {
 pub fn read_limits(text: Str, take book: BidBook) -> BidBook fails Invalid {
   sale_csv.read_limits(text, book)
 }
+
+// Reads CSV with the columns bidder, group and lot. Returns the book with those groups added.
+pub fn read_either(text: Str, take book: BidBook) -> BidBook fails Invalid {
+  sale_csv.read_either(text, book)
+}

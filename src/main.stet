@@ -1,4 +1,4 @@
-// absentee BIDS --lots FILE --increments FILE [--limits FILE]
+// absentee BIDS --lots FILE --increments FILE [--limits FILE] [--either FILE]
 //
 // Reads the files, and prints one line for each lot.
 import cli
@@ -14,6 +14,7 @@ data Options {
   lots: cli.File,        // CSV with the columns lot, opening and reserve
   increments: cli.File,  // CSV with the columns from and increment
   limits: cli.File?,     // CSV with the columns bidder and limit
+  either: cli.File?,     // CSV with the columns bidder, group and lot
 }
 
 Options is cli.Cli {
@@ -21,6 +22,8 @@ Options is cli.Cli {
   lots as "--lots FILE",
   increments as "--increments FILE",
   limits as "--limits FILE"
+
+  either as "--either FILE"
 }
 
 // Reads a file and parses it. If its contents are invalid, the failure names the file.
@@ -48,6 +51,7 @@ fn report(options: Options) -> Text {
   lots = load(options.lots, sale_csv.read_lots)
   var book = load_into(lots, options.bids, sale_csv.read_bids)
   if options.limits is some(file) { book = load_into(book, file, sale_csv.read_limits) }
+  if options.either is some(file) { book = load_into(book, file, sale_csv.read_either) }
   book.results(increments).map(each => "Lot {each.lot}: {explain(each.outcome)}\n").join("")
 }
 

@@ -306,6 +306,11 @@ fn limits(rows: Str) -> Text {
   "--limits limits.csv"
 }
 
+fn either(rows: Str) -> Text {
+  write_rows("either.csv", "bidder,group,lot", rows)
+  "--either either.csv"
+}
+
 fn run_with(options: Str) -> CommandResult { run_command("{arguments} {options}") }
 
 fn printed(lines: [Str]) -> CommandResult { CommandResult { stdout: "{lines.join("\n")}\n" } }
@@ -371,21 +376,83 @@ test "a slip in the limits file settles nothing, and its limit isn't quoted" wit
 test "lookalikes on different lots only matter once one of them is named" with scenarios {
   with_tool(() => {
     write_sale(["1", "2"], ["1,Ann,300", "2,ann,300"])
-    expect run_with(each("", limits(""))) == printed([
+    expect run_with(each("", "{limits("")} {either("")}")) == printed([
       "Lot 1: sold to Ann for 100.00 (the opening price, as the only bidder)",
       "Lot 2: sold to ann for 100.00 (the opening price, as the only bidder)",
     ])
 
     message = "\"Ann\" looks like \"ann\", who has bid in this sale"
     expect run_with(limits("Ann,100")) == refused("limits.csv: {message}, on line 2")
+    expect run_with(either("Ann,a,1 Ann,a,2")) == refused("either.csv: {message}, on line 2")
   })
 }
 
 test "an optional file or name can't be given twice" with scenarios {
   with_tool(() => {
-    option = limits("Ann,400")
+    option = each(limits("Ann,400"), either(""))
     result = run_with("{option} {option}")
     expect result.exit_code == 2 and result.stdout == ""
     expect result.stderr.contains("was given twice")
+  })
+}
+
+const bids_on_clocks: List<Str> = [
+  "1,Ann,300", "2,Ann,300", "3,Ann,300", "1,Bob,400", "2,Bob,150", "3,Bob,150",
+]
+
+test "a bidder buys the first lot of a group that they can, in the lots file's order"
+    with scenarios {
+  with_tool(() => {
+    option = either("Ann,clocks,1 Ann,clocks,2 Ann,clocks,3")
+    write_sale(["1", "2", "3"], bids_on_clocks)
+    expect run_with(option) == printed([
+      "Lot 1: sold to Bob for 310.00 (one increment of 10.00 above the runner-up's 300.00)",
+      "Lot 2: sold to Ann for 160.00 (one increment of 10.00 above the runner-up's 150.00)",
+      "Lot 3: sold to Bob for 100.00 (the opening price, as the only bidder)",
+    ])
+
+    write_sale(["3", "2", "1"], bids_on_clocks)
+    expect run_with(option) == printed([
+      "Lot 3: sold to Ann for 160.00 (one increment of 10.00 above the runner-up's 150.00)",
+      "Lot 2: sold to Bob for 100.00 (the opening price, as the only bidder)",
+      "Lot 1: sold to Bob for 100.00 (the opening price, as the only bidder)",
+    ])
+  })
+}
+
+test "a lot that stays unsold uses up neither a limit nor a group" with scenarios {
+  with_tool(() => {
+    write_sale(["1", "2"], ["1,Ann,300", "2,Ann,300"])
+    write_rows("lots.csv", "lot,opening,reserve", "1,100,250 2,100,")
+    option = either("Ann,a,1 Ann,a,2")
+    expect run_with("{option} {limits("Ann,200")}") == printed([
+      "Lot 1: unsold (no maximum reached the reserve)",
+      "Lot 2: sold to Ann for 100.00 (the opening price, as the only bidder)",
+    ])
+
+    expect run_with("{option} {limits("Ann,0")}")
+      == printed(["Lot 1: unsold (no bids left in force)", "Lot 2: unsold (no bids left in force)"])
+  })
+}
+
+test "a slip in the either/or file settles nothing" with scenarios {
+  (rows, message) = each(
+    ("Bob,a,3 Bob,a,4", `"Bob" has no bid on lot "4", on line 3`),
+    ("Bob,a,3 Bob,a,03", `"Bob" has no bid on lot "03", on line 3`),
+    ("Ann,a,1 Anne,a,2", `"Anne" has no bid in this sale, on line 3`),
+    ("Ann,a,1 Bob,a,2", `group "a" of "Ann" needs at least two lots, on line 2`),
+    ("Ann,a,1 ,, Ann,b,3 Ann,a,2", `group "b" of "Ann" needs at least two lots, on line 4`),
+    ("Ann,a,1 Ann,a,2 Ann,a,1", `group "a" of "Ann" already has lot "1", on line 4`),
+    ("Ann,a,1 Ann,a,2 Ann,A,3 Ann,A,4", `group "A" of "Ann" looks like their group "a", on line 4`),
+    ("Ann,,1 Ann,,2", "group: can't be blank or hold control characters, on line 2"),
+    (
+      `Ann,"a,1 Ann,a",2`,
+      "a cell holds a line break (an either/or row has to be on one line, and so does the header), on line 2",
+    ),
+  )
+
+  with_tool(() => {
+    write_four_lots()
+    expect run_with(either(rows)) == refused("either.csv: {message}")
   })
 }

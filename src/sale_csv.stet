@@ -31,11 +31,16 @@ data BandRow { from: Money, increment: PositiveMoney }
 data LotRow { lot: Name, opening: Money, reserve: Money? }
 data BidRow { lot: Name, bidder: Name, maximum: PositiveMoney, placed: Timestamp }
 data LimitRow { bidder: Name, limit: Money }
+data EitherRow { bidder: Name, group: Name, lot: Name }
 
 BandRow is csv.Csv
 LotRow is csv.Csv
 BidRow is csv.Csv
 LimitRow is csv.Csv
+EitherRow is csv.Csv
+
+// What an either/or file has said of one group so far.
+data GroupRows { first_line: Int, lots: Set<Text> = Set() }
 
 // The header and the rows below it, by the grammar of CSV and not by any reader.
 pub spec fn all_rows(text: Str) -> List<List<List<u8>>> {
@@ -185,6 +190,30 @@ pub fn read_limits(text: Str, take book: BidBook) -> BidBook fails Invalid {
   while next_row<LimitRow>(edit reader, span, ["limit"]) is some(row) {
     book.add_limit(row.bidder, row.limit) catch problem {
       fail invalid_at(reader.line, "{problem}")
+    }
+  }
+
+  book
+}
+
+// Returns the book with the groups added. The columns are bidder, group and lot.
+pub fn read_either(text: Str, take book: BidBook) -> BidBook fails Invalid {
+  span = Span.one_line("an either/or row")
+  var groups = Map<(Text, Text), GroupRows>(), reader = read_header<EitherRow>(text, span)
+  while next_row<EitherRow>(edit reader, span, []) is some(row) {
+    // add_group checks this too, but only here is the row's line known.
+    book.check_bid(row.bidder, row.lot) catch problem { fail invalid_at(reader.line, "{problem}") }
+
+    edit rows = groups.get_or_insert((row.bidder, row.group), GroupRows { first_line: reader.line })
+    if not rows.lots.add(row.lot) {
+      group = "group \"{row.group}\" of \"{row.bidder}\""
+      fail invalid_at(reader.line, "{group} already has lot \"{row.lot}\"")
+    }
+  }
+
+  for (bidder, group), rows in groups {
+    book.add_group(bidder, group, rows.lots) catch problem {
+      fail invalid_at(rows.first_line, "{problem}")
     }
   }
 
