@@ -12,6 +12,7 @@ import ./src/instructions
 import ./src/ledger
 import ./src/money
 import ./src/sale_csv
+import ./src/statement
 
 pub type Amount = money.Amount
 pub type Money = money.Money
@@ -34,6 +35,11 @@ pub type LotResult = ledger.LotResult
 pub type LotProblem = bid_book.LotProblem
 pub type InstructionProblem = instructions.InstructionProblem
 
+pub type Statement = statement.Statement
+pub type StatementLine = statement.StatementLine
+pub type Fate = statement.Fate
+pub type Restriction = ledger.Restriction
+
 pub type Invalid = sale_csv.Invalid
 
 // Settles one lot. `all_bids` may be in any order, and include those that were later revised.
@@ -43,6 +49,9 @@ pub fn settle(terms: Terms, increments: Increments, all_bids: [Bid]) -> Outcome 
 
 // Puts an outcome into words, such as "unsold (no bids)".
 pub fn explain(outcome: Outcome) -> Text { words.explain(outcome) }
+
+// Puts a statement into words: a line for each lot, and then the total.
+pub fn explain_statement(statement: Statement) -> Text { words.explain_statement(statement) }
 
 // Reads CSV with the columns from and increment.
 pub fn read_increments(text: Str) -> Increments fails Invalid { sale_csv.read_increments(text) }

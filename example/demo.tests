@@ -25,3 +25,19 @@ test "a user of the library can read a sale, add a bid and settle it" {
   expect results[0].outcome is :sold(sale) and sale.winner == "Ann" and sale.price == 190
   expect absentee.read_lots("") fails absentee.Invalid { .. }
 }
+
+test "a user of the library can give instructions, and ask for a statement" {
+  rows = ["1", "2", "3"].map(lot => "{lot},Ann,300,2027-01-05T09:00:00Z\n").join("")
+  var book = absentee.read_lots("lot,opening,reserve\n1,100,\n2,100,\n3,100,\n")
+  book = absentee.read_bids("lot,bidder,maximum,placed\n{rows}", book)
+  book = absentee.read_limits("bidder,limit\nAnn,150\n", book)
+  book = absentee.read_either("bidder,group,lot\nAnn,a,1\nAnn,a,2\n", book)
+  expect book.add_limit("Ann", 5) fails :repeated_limit("Ann")
+  expect book.add_group("Ann", "b", Set()) fails :too_few_lots("Ann", "b")
+
+  statement = book.statement("Ann", absentee.read_increments("from,increment\n0,10\n"))
+  expect statement.lines.map(line => line.fate)
+    == [:bought(100), :not_bought(:bought_instead("1")), :not_bought(:cut_to(50))]
+  expect statement.total_cents() == 10_000
+  expect absentee.explain_statement(statement).ends_with("by the limit)\nTotal: 100.00\n")
+}

@@ -1,12 +1,13 @@
 // A whole sale: its lots, the bids that have been left on each, and the bidders' instructions.
 import ./auction { Terms, settle }
-import ./bids { Bid }
+import ./bids { Bid, standing_by_bidder }
 import ./increments { Increments }
 import ./instructions { InstructionProblem, Instructions }
 import ./ledger { Ledger, LotResult }
 import ./money { Money }
 import ./names { appearance }
 import ./roster { Roster }
+import ./statement { Fate, Statement, StatementLine }
 
 // The bids are secret, so other modules can only add to them and ask for the results.
 pub type BidBook {
@@ -204,4 +205,27 @@ pub fn BidBook.results(self, increments: Increments) -> List<LotResult> {
   var ledger = Ledger.new(@instructions)
   for lot, entry in @lots { ledger.sell(lot, entry.terms, increments, entry.bids) }
   ledger.results
+}
+
+// Settles the whole sale, and says what became of each of one bidder's bids.
+pub fn BidBook.statement(self, bidder: Str, increments: Increments) -> Statement
+    fails InstructionProblem {
+  if @roster is some(roster) { roster.check(bidder) } else { @new_roster().check(bidder) }
+
+  // The results don't say whose bids were cut or lapsed, so a second ledger goes over them.
+  var ledger = Ledger.new(@instructions), lines = List<StatementLine>()
+  for each in @results(increments) {
+    if standing_by_bidder(@lots[each.lot].bids).get(bidder) is some(bid) {
+      fate: Fate = match each.outcome {
+        :sold(sale) if sale.winner == bidder => :bought(sale.price)
+        else => :not_bought(ledger.restriction(each.lot, bid))
+      }
+
+      lines.push(StatementLine { lot: each.lot, fate })
+    }
+
+    ledger.record(each)
+  }
+
+  Statement { lines }
 }

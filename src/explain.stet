@@ -1,6 +1,7 @@
-// Puts an outcome into words. They never name a loser, and never give the winner's maximum or the
-// reserve unless that's the price.
+// Puts an outcome or a statement into words. They never name a loser, and never give the winner's
+// maximum or the reserve unless that's the price.
 import ./auction { Outcome, PriceReason, UnsoldReason }
+import ./statement { Fate, Statement }
 
 pub fn explain(outcome: Outcome) -> Text {
   match outcome {
@@ -27,4 +28,21 @@ table unsold_words(reason: UnsoldReason) -> Str {
   :below_opening => "no maximum reached the opening price"
   :below_reserve => "no maximum reached the reserve"
   :none_in_force => "no bids left in force"
+}
+
+// Every line ends with a line break, and the last is the total.
+pub fn explain_statement(statement: Statement) -> Text {
+  lines = statement.lines.map(line => "Lot {line.lot}: {fate_words(line.fate)}\n")
+  total = statement.total_cents()
+  "{lines.join("")}Total: {total / 100}.{Int(total % 100).zero_pad(2)}\n"
+}
+
+fn fate_words(fate: Fate) -> Text {
+  match fate {
+    :bought(price) => "bought for {price}"
+    :not_bought(none) => "not bought"
+    :not_bought(some(:cut_to(maximum))) => "not bought (bid cut to {maximum} by the limit)"
+    :not_bought(some(:bought_instead(lot))) => "not bought (lapsed, lot {lot} was bought instead)"
+    :not_bought(some(:limit_used_up)) => "not bought (lapsed, limit used up)"
+  }
 }

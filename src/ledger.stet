@@ -56,11 +56,12 @@ pub fn Ledger.restriction(self, lot: Text, bid: Bid) -> Restriction? {
   if left == 0 { :limit_used_up } else if left < bid.maximum { :cut_to(left) } else { none }
 }
 
-fn Ledger.record(edit self, take entry: LotResult) {
+// Adds the next lot's result, and uses up what it takes of the winner's limit and groups.
+pub fn Ledger.record(edit self, take entry: LotResult) {
   if entry.outcome is :sold(sale) {
     if edit @left.get(sale.winner) is some(left) { left -= sale.price }
     for group in @instructions.groups_holding(sale.winner, entry.lot) {
-      @used_groups[(sale.winner, group)] = @results.size
+      _ = @used_groups.get_or_insert((sale.winner, group), @results.size)
     }
   }
 

@@ -1,11 +1,11 @@
-// absentee BIDS --lots FILE --increments FILE [--limits FILE] [--either FILE]
+// absentee BIDS --lots FILE --increments FILE [--limits FILE] [--either FILE] [--statement NAME]
 //
-// Reads the files, and prints one line for each lot.
+// Reads the files, and prints one line for each lot, or else one bidder's statement.
 import cli
 import io
 import system
 import ./bid_book { BidBook }
-import ./explain { explain }
+import ./explain { explain, explain_statement }
 import ./sale_csv { Invalid }
 
 // Settles auction lots from secret maximum bids.
@@ -15,6 +15,7 @@ data Options {
   increments: cli.File,  // CSV with the columns from and increment
   limits: cli.File?,     // CSV with the columns bidder and limit
   either: cli.File?,     // CSV with the columns bidder, group and lot
+  statement: Text?,      // print this bidder's statement in place of the results
 }
 
 Options is cli.Cli {
@@ -24,6 +25,7 @@ Options is cli.Cli {
   limits as "--limits FILE"
 
   either as "--either FILE"
+  statement as "--statement NAME"
 }
 
 // Reads a file and parses it. If its contents are invalid, the failure names the file.
@@ -52,6 +54,14 @@ fn report(options: Options) -> Text {
   var book = load_into(lots, options.bids, sale_csv.read_bids)
   if options.limits is some(file) { book = load_into(book, file, sale_csv.read_limits) }
   if options.either is some(file) { book = load_into(book, file, sale_csv.read_either) }
+  if options.statement is some(bidder) {
+    statement = book.statement(bidder, increments) catch problem {
+      fail Invalid { message: "--statement: {problem}" }
+    }
+
+    return explain_statement(statement)
+  }
+
   book.results(increments).map(each => "Lot {each.lot}: {explain(each.outcome)}\n").join("")
 }
 

@@ -335,6 +335,14 @@ test "a limit cuts a bidder's later bids, and then makes them lapse" with scenar
       "Lot 3: sold to Ann for 190.00 (their maximum, less than an increment of 10.00 above the runner-up's 185.00)",
       "Lot 4: unsold (no bids left in force)",
     ])
+
+    expect run_with("{limits("Ann,400")} --statement Ann") == printed([
+      "Lot 1: bought for 210.00",
+      "Lot 2: not bought (bid cut to 190.00 by the limit)",
+      "Lot 3: bought for 190.00",
+      "Lot 4: not bought (lapsed, limit used up)",
+      "Total: 400.00",
+    ])
   })
 }
 
@@ -350,6 +358,8 @@ test "a cut bid keeps its time, which is that of its last revision" with scenari
     )
     expect run_with(limits("Ann,200"))
       == printed(["Lot 1: sold to Bob for 200.00 (the earliest of equal maximums)"])
+    expect run_with("{limits("Ann,200")} --statement Ann")
+      == printed(["Lot 1: not bought (bid cut to 200.00 by the limit)", "Total: 0.00"])
   })
 }
 
@@ -384,12 +394,13 @@ test "lookalikes on different lots only matter once one of them is named" with s
     message = "\"Ann\" looks like \"ann\", who has bid in this sale"
     expect run_with(limits("Ann,100")) == refused("limits.csv: {message}, on line 2")
     expect run_with(either("Ann,a,1 Ann,a,2")) == refused("either.csv: {message}, on line 2")
+    expect run_with("--statement Ann") == refused("--statement: {message}")
   })
 }
 
 test "an optional file or name can't be given twice" with scenarios {
   with_tool(() => {
-    option = each(limits("Ann,400"), either(""))
+    option = each(limits("Ann,400"), either(""), "--statement Ann")
     result = run_with("{option} {option}")
     expect result.exit_code == 2 and result.stdout == ""
     expect result.stderr.contains("was given twice")
@@ -454,5 +465,48 @@ test "a slip in the either/or file settles nothing" with scenarios {
   with_tool(() => {
     write_four_lots()
     expect run_with(either(rows)) == refused("either.csv: {message}")
+  })
+}
+
+test "a statement needs neither a limit nor a group, but does need a bid" with scenarios {
+  with_tool(() => {
+    write_sale(["1", "2", "3", "4"], bids_on_clocks)
+    expect run_with("--statement Bob") == printed([
+      "Lot 1: bought for 310.00",
+      "Lot 2: not bought",
+      "Lot 3: not bought",
+      "Total: 310.00",
+    ])
+
+    write_four_lots()
+    expect run_with("--statement Cy") == refused(`--statement: "Cy" has no bid in this sale`)
+    expect run_with("--statement=") == refused(`--statement: "" has no bid in this sale`)
+  })
+}
+
+test "a statement names the first sold of the purchases that made a bid lapse" with scenarios {
+  with_tool(() => {
+    write_sale(["1", "2", "3"], ["1,Ann,300", "2,Ann,300", "3,Ann,300"])
+    groups = each("Ann,a,2 Ann,a,3 Ann,b,1 Ann,b,3", "Ann,b,3 Ann,a,3 Ann,b,1 Ann,a,2")
+    expect run_with("{limits("Ann,200")} {either(groups)} --statement Ann") == printed([
+      "Lot 1: bought for 100.00",
+      "Lot 2: bought for 100.00",
+      "Lot 3: not bought (lapsed, lot 1 was bought instead)",
+      "Total: 200.00",
+    ])
+  })
+}
+
+test "a statement's total is exact, even above the largest amount" with scenarios {
+  most = "92233720368547758.07"
+  with_tool(() => {
+    write_sale(["1", "2", "3"], ["1,Ann,{most}", "2,Ann,{most}", "3,Ann,1"])
+    write_rows("lots.csv", "lot,opening,reserve", "1,{most}, 2,{most}, 3,0.91,")
+    expect run_with("--statement Ann") == printed([
+      "Lot 1: bought for {most}",
+      "Lot 2: bought for {most}",
+      "Lot 3: bought for 0.91",
+      "Total: 184467440737095517.05",
+    ])
   })
 }
