@@ -96,7 +96,7 @@ fn Layout.amount(self, cents: Int) -> Text {
   if @drops_zero_cents { text.trim_suffix("0").trim_suffix(".0") } else { text }
 }
 
-fn Layout.file(self, header: Str, note: Str, rows: [List<Text>]) -> Text {
+pub fn Layout.file(self, header: Str, note: Str, rows: [List<Text>]) -> Text {
   names = header.split(',').map(name => if @uses_capitals { name.upper_ascii() } else { "{name}" })
   blank_row = @line(List.filled(names.size, ""), "").replace("\t", " ")
   lines = [@line(names, "note")]
