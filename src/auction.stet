@@ -153,7 +153,7 @@ pub proof fn order_is_ignored(terms: Terms, increments: Increments, bids: [Bid],
   prove ranked(bids).get(1) == ranked(shuffled).get(1)
 }
 
-spec fn is_first_standing(bid: Bid, bids: [Bid]) -> Bool {
+pub spec fn is_first_standing(bid: Bid, bids: [Bid]) -> Bool {
   stands(bid, bids) and every other in bids {
     if other.bidder == bid.bidder and stands(other, bids) { bid.placed <= other.placed }
   }

@@ -1,13 +1,15 @@
 // A whole sale: its lots, the bids that have been left on each, and the bidders' instructions.
 import ./auction { Terms, settle }
-import ./bids { Bid, standing_by_bidder }
+import ./bids { Bid, standing_by_bidder, stands }
 import ./increments { Increments }
 import ./instructions { InstructionProblem, Instructions }
-import ./ledger { Ledger, LotResult }
+import ./ledger {
+  Ledger, LotResult, cents_spent, is_bought, is_due, keeps_groups, ruling, spending_only_grows,
+}
 import ./money { Money }
 import ./names { appearance }
 import ./roster { Roster }
-import ./statement { Fate, Statement, StatementLine }
+import ./statement { Fate, Statement, StatementLine, cents_charged }
 
 // The bids are secret, so other modules can only add to them and ask for the results.
 pub type BidBook {
@@ -47,6 +49,8 @@ pub type BidBook {
       and entry.bids.any(bid => bid.bidder == name)
   }
 
+  claim every key, name in @instructed { key == appearance(name) }
+
 data Lot { terms: Terms, bids: List<Bid> = [] }
 
 pub spec fn is_lookalike(name: Text, other: Text) -> Bool {
@@ -81,6 +85,10 @@ pub spec fn BidBook.lot_count(self) -> Int { @lots.size }
 
 pub spec fn BidBook.has_bid(self, lot: Text, bid: Bid) -> Bool {
   @lots.get(lot) is some(entry) and entry.bids.has(bid)
+}
+
+pub spec fn BidBook.has_bid_on(self, bidder: Text, lot: Text) -> Bool {
+  @lots.get(lot) is some(entry) and entry.bids.any(bid => bid.bidder == bidder)
 }
 
 pub spec fn BidBook.has_lot(self, lot: Text, terms: Terms) -> Bool {
@@ -202,19 +210,96 @@ pub fn BidBook.results(self, increments: Increments) -> List<LotResult> {
     }
   }
 
+  // Each lot is settled from its own bids, as the purchases before it have left them.
+  claim every at, each in result {
+    @lots.get(each.lot) is some(entry)
+      and is_due(each, @instructions, result[..at], entry.terms, increments, entry.bids)
+  }
+
+  claim every each in result {
+    if each.outcome is :sold(sale) { @has_bid_on(sale.winner, each.lot) }
+  }
+
+  // Nobody's prices add up to more than their limit.
+  claim every bidder, limit in @instructions.limits { cents_spent(result, bidder) <= limit.units }
+
+  // Nobody buys two lots of one group.
+  claim every i in 0..result.size {
+    every j in 0..i {
+      if result[i].outcome is :sold(sale) and is_bought(result[j], sale.winner) {
+        every group: Text {
+          not (@instructions.holds(sale.winner, group, result[i].lot)
+            and @instructions.holds(sale.winner, group, result[j].lot))
+        }
+      }
+    }
+  }
+
   var ledger = Ledger.new(@instructions)
-  for lot, entry in @lots { ledger.sell(lot, entry.terms, increments, entry.bids) }
+  for at in 0..@lots.size {
+    invariant identical(ledger.instructions, @instructions) and ledger.results.size == at
+    invariant every i in 0..at { ledger.results[i].lot == @lots.key_at(i) }
+    invariant every i in 0..at {
+      is_due(
+        ledger.results[i],
+        @instructions,
+        ledger.results[..i],
+        @lots.value_at(i).terms,
+        increments,
+        @lots.value_at(i).bids,
+      )
+    }
+
+    invariant if @instructions.is_empty() {
+      every i in 0..at {
+        ledger.results[i].outcome
+          == settle(@lots.value_at(i).terms, increments, @lots.value_at(i).bids)
+      }
+    }
+
+    invariant every each in ledger.results {
+      if each.outcome is :sold(sale) { @has_bid_on(sale.winner, each.lot) }
+    }
+
+    invariant keeps_groups(ledger.results, @instructions)
+
+    entry = @lots.value_at(at)
+    ledger.sell(@lots.key_at(at), entry.terms, increments, entry.bids)
+  }
+
   ledger.results
 }
 
 // Settles the whole sale, and says what became of each of one bidder's bids.
 pub fn BidBook.statement(self, bidder: Str, increments: Increments) -> Statement
     fails InstructionProblem {
+  // It has a line for each lot that they bid on, in selling order.
+  claim if succeeds {
+    result.lines.map(line => line.lot)
+      == @results(increments).filter(each => @has_bid_on(bidder, each.lot)).map(each => each.lot)
+  }
+
+  // Each line agrees with the results, and so does the total.
+  claim if succeeds {
+    every line in result.lines { @is_true_line(line, bidder, @results(increments)) }
+  }
+
+  claim if succeeds {
+    cents_charged(result.lines) == cents_spent(@results(increments), bidder)
+  }
+
   if @roster is some(roster) { roster.check(bidder) } else { @new_roster().check(bidder) }
 
   // The results don't say whose bids were cut or lapsed, so a second ledger goes over them.
   var ledger = Ledger.new(@instructions), lines = List<StatementLine>()
-  for each in @results(increments) {
+  results = @results(increments)
+  for at, each in results {
+    invariant identical(ledger.instructions, @instructions) and ledger.results == results[..at]
+    invariant lines.map(line => line.lot)
+      == results[..at].filter(seen => @has_bid_on(bidder, seen.lot)).map(seen => seen.lot)
+    invariant every line in lines { @is_true_line(line, bidder, results) }
+    invariant cents_charged(lines) == cents_spent(results[..at], bidder)
+
     if standing_by_bidder(@lots[each.lot].bids).get(bidder) is some(bid) {
       fate: Fate = match each.outcome {
         :sold(sale) if sale.winner == bidder => :bought(sale.price)
@@ -224,8 +309,37 @@ pub fn BidBook.statement(self, bidder: Str, increments: Increments) -> Statement
       lines.push(StatementLine { lot: each.lot, fate })
     }
 
+    prove if each.outcome is :sold(sale) {
+      cents_spent(results[..at], sale.winner) + sale.price.units
+        <= cents_spent(results, sale.winner)
+    } by {
+      if each.outcome is :sold(sale) { spending_only_grows(results, at, sale.winner) }
+    }
+
     ledger.record(each)
   }
 
   Statement { lines }
+}
+
+// The line gives the price if the bidder bought its lot, and otherwise the ruling on their bid.
+spec fn BidBook.is_true_line(
+  self,
+  line: StatementLine,
+  bidder: Text,
+  results: [LotResult],
+) -> Bool {
+  any at, each in results {
+    each.lot == line.lot and match line.fate {
+      :bought(price) =>
+        each.outcome is :sold(sale) and sale.winner == bidder and sale.price == price
+      :not_bought(restriction) => not is_bought(each, bidder)
+        and @lots.get(each.lot) is some(entry)
+        and any bid in entry.bids {
+          bid.bidder == bidder
+            and stands(bid, entry.bids)
+            and restriction == ruling(@instructions, results[..at], each.lot, bid)
+        }
+    }
+  }
 }

@@ -15,6 +15,10 @@ pub fn Instructions.groups_holding(self, bidder: Text, lot: Text) -> [Text] {
   @groups.get((bidder, lot)) else []
 }
 
+pub spec fn Instructions.holds(self, bidder: Text, group: Text, lot: Text) -> Bool {
+  @groups.get((bidder, lot)) is some(names) and names.has(group)
+}
+
 // None of these holds a limit, since that's as secret as a maximum.
 pub type InstructionProblem =
   | unknown_bidder(Text)
