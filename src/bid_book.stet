@@ -49,7 +49,18 @@ pub type BidBook {
       and entry.bids.any(bid => bid.bidder == name)
   }
 
-  claim every key, name in @instructed { key == appearance(name) }
+  // An instruction reaches all of its bidder's bids, since nobody has bid under a lookalike name.
+  claim every bidder, _ in @instructions.limits { @is_unmistakable(bidder) }
+  claim every key, _ in @instructions.groups {
+    @is_unmistakable(key.0) and @has_bid_on(key.0, key.1)
+  }
+
+  claim every key, name in @instructed { key == appearance(name) and @instructions.binds(name) }
+  claim every bidder, _ in @instructions.limits { @instructed.get(appearance(bidder)) == bidder }
+  claim every key, _ in @instructions.groups { @instructed.get(appearance(key.0)) == key.0 }
+  claim if @roster is some(roster) {
+    every name: Text { roster.has(name) == @has_bidder(name) }
+  }
 
 data Lot { terms: Terms, bids: List<Bid> = [] }
 
@@ -91,6 +102,15 @@ pub spec fn BidBook.has_bid_on(self, bidder: Text, lot: Text) -> Bool {
   @lots.get(lot) is some(entry) and entry.bids.any(bid => bid.bidder == bidder)
 }
 
+pub spec fn BidBook.has_bidder(self, bidder: Text) -> Bool {
+  any _, name in @spellings { name == bidder }
+}
+
+// The name has bid under exactly this spelling, and no name that looks like it has.
+pub spec fn BidBook.is_unmistakable(self, bidder: Text) -> Bool {
+  @has_bidder(bidder) and every _, name in @spellings { not is_lookalike(bidder, name) }
+}
+
 pub spec fn BidBook.has_lot(self, lot: Text, terms: Terms) -> Bool {
   @lots.get(lot) is some(entry) and entry.terms == terms
 }
@@ -102,8 +122,18 @@ pub spec fn BidBook.extends(self, earlier: BidBook) -> Bool {
   }
 }
 
+// Only the roster may differ, and that only saves time.
+spec fn BidBook.is_unchanged_from(self, earlier: BidBook) -> Bool {
+  identical(@lots, earlier.lots)
+    and identical(@lot_spellings, earlier.lot_spellings)
+    and identical(@spellings, earlier.spellings)
+    and identical(@instructions, earlier.instructions)
+    and identical(@instructed, earlier.instructed)
+    and identical(@group_spellings, earlier.group_spellings)
+}
+
 pub fn BidBook.new() -> BidBook {
-  claim result.lots.is_empty()
+  claim result.lots.is_empty() and result.instructions.is_empty()
 
   BidBook { lots: Map() }
 }
@@ -117,6 +147,8 @@ pub fn BidBook.add_lot(edit self, lot: Str, terms: Terms) fails LotProblem {
 
   claim every other: Text { other == lot or @lots.get(other) == (old @lots).get(other) }
 
+  claim identical(@instructions, old @instructions)
+
   if @lots.has(lot) { fail :repeated_lot(lot) }
   spelling = @lot_spellings.get_or_insert(appearance(lot), lot)
   if spelling != lot { fail :lookalike_lot(lot, spelling) }
@@ -128,7 +160,10 @@ pub fn BidBook.add_bid(edit self, lot: Str, take bid: Bid) fails LotProblem {
   claim succeeds
     == ((old @lots).get(lot) is some(before)
       and every other in before.bids { not is_lookalike(bid.bidder, other.bidder) }
-      and every _, name in old @instructed { not is_lookalike(bid.bidder, name) })
+      and every name: Text {
+        if (old @instructions).binds(name) { not is_lookalike(bid.bidder, name) }
+      })
+
   claim if fails { identical(self, old self) }
   claim if succeeds and (old @lots).get(lot) is some(before) {
     @lots.get(lot) is some(after)
@@ -137,6 +172,11 @@ pub fn BidBook.add_bid(edit self, lot: Str, take bid: Bid) fails LotProblem {
   }
 
   claim every other: Text { other == lot or @lots.get(other) == (old @lots).get(other) }
+
+  claim identical(@instructions, old @instructions)
+  claim if succeeds {
+    @extends(old self) and @has_bid(lot, bid) and @bid_count() == (old self).bid_count() + 1
+  }
 
   edit entry = @lots.get(lot) else fail :unknown_lot(lot)
 
@@ -156,6 +196,16 @@ pub fn BidBook.add_bid(edit self, lot: Str, take bid: Bid) fails LotProblem {
 
 // Sets the most that a bidder's prices may add up to. They have to have a bid already.
 pub fn BidBook.add_limit(edit self, bidder: Str, limit: Money) fails InstructionProblem {
+  claim succeeds
+    == ((old self).is_unmistakable(bidder) and not (old @instructions).limits.has(bidder))
+  claim if fails { @is_unchanged_from(old self) }
+  claim if succeeds { @instructions.limits.get(bidder) == limit }
+  claim every other: Text {
+    other == bidder or @instructions.limits.get(other) == (old @instructions).limits.get(other)
+  }
+
+  claim identical(@lots, old @lots) and identical(@instructions.groups, old @instructions.groups)
+
   @check_bidder(bidder)
   if @instructions.limits.has(bidder) { fail :repeated_limit(bidder) }
   @instructions.limits[bidder] = limit
@@ -165,7 +215,27 @@ pub fn BidBook.add_limit(edit self, bidder: Str, limit: Money) fails Instruction
 // Lets a bidder buy at most one of `lots`. They have to have a bid on each already.
 pub fn BidBook.add_group(edit self, bidder: Str, group: Str, lots: Set<Text>)
     fails InstructionProblem {
-  for lot in lots { @check_bid(bidder, lot) }
+  claim succeeds
+    == ((old self).is_unmistakable(bidder)
+      and lots.size >= 2
+      and every lot in lots { (old self).has_bid_on(bidder, lot) }
+      and not (old @group_spellings).has((bidder, appearance(group))))
+  claim if fails { @is_unchanged_from(old self) }
+  claim if succeeds {
+    @instructions.adds_group_to(old @instructions, bidder, group, lots)
+  }
+
+  claim identical(@lots, old @lots) and identical(@instructions.limits, old @instructions.limits)
+
+  for lot in lots {
+    invariant @is_unchanged_from(old self)
+    invariant every seen in lots {
+      _rest.has(seen)
+        or ((old self).is_unmistakable(bidder) and (old self).has_bid_on(bidder, seen))
+    }
+
+    @check_bid(bidder, lot)
+  }
 
   // If clocks and Clocks were meant as one group, the bidder could buy a lot of each.
   key: (Text, Text) = (bidder, appearance(group))
@@ -175,8 +245,12 @@ pub fn BidBook.add_group(edit self, bidder: Str, group: Str, lots: Set<Text>)
   }
 
   if lots.size < 2 { fail :too_few_lots(bidder, group) }
-  for lot in lots {
-    @instructions.groups.get_or_insert((bidder, lot), []).push(group)
+  prove lots.has(lots.key_at(0))
+  @instructions.add_group(bidder, group, lots)
+  prove @instructions.groups.has((bidder, lots.key_at(0)))
+  prove @instructions.binds(bidder)
+  prove every name: Text {
+    if (old @instructions).binds(name) { @instructions.binds(name) }
   }
 
   @group_spellings[key] = group
@@ -185,16 +259,24 @@ pub fn BidBook.add_group(edit self, bidder: Str, group: Str, lots: Set<Text>)
 
 // Refuses a lot that can't be in one of this bidder's groups.
 internal fn BidBook.check_bid(edit self, bidder: Str, lot: Str) fails InstructionProblem {
+  claim succeeds == ((old self).is_unmistakable(bidder) and (old self).has_bid_on(bidder, lot))
+  claim @is_unchanged_from(old self)
+
   @check_bidder(bidder)
   if not @spellings.has((lot, appearance(bidder))) { fail :no_bid_on_lot(bidder, lot) }
 }
 
 fn BidBook.check_bidder(edit self, bidder: Str) fails InstructionProblem {
+  claim succeeds == (old self).is_unmistakable(bidder)
+  claim @is_unchanged_from(old self)
+
   if @roster is none { @roster = @new_roster() }
   if @roster is some(roster) { roster.check(bidder) }
 }
 
 fn BidBook.new_roster(self) -> Roster {
+  claim every name: Text { result.has(name) == @has_bidder(name) }
+
   var roster = Roster.new()
   for _, name in @spellings { roster.add(name) }
   roster
@@ -273,6 +355,8 @@ pub fn BidBook.results(self, increments: Increments) -> List<LotResult> {
 // Settles the whole sale, and says what became of each of one bidder's bids.
 pub fn BidBook.statement(self, bidder: Str, increments: Increments) -> Statement
     fails InstructionProblem {
+  claim succeeds == @is_unmistakable(bidder)
+
   // It has a line for each lot that they bid on, in selling order.
   claim if succeeds {
     result.lines.map(line => line.lot)

@@ -15,8 +15,60 @@ pub fn Instructions.groups_holding(self, bidder: Text, lot: Text) -> [Text] {
   @groups.get((bidder, lot)) else []
 }
 
+pub fn Instructions.add_group(edit self, bidder: Text, group: Text, lots: Set<Text>) {
+  claim identical(@limits, old @limits)
+  claim every key: (Text, Text) {
+    @groups.has(key) == ((old @groups).has(key) or (key.0 == bidder and lots.has(key.1)))
+  }
+
+  claim @adds_group_to(old self, bidder, group, lots)
+
+  for lot in lots {
+    invariant every key: (Text, Text) {
+      @groups.has(key)
+        == ((old @groups).has(key)
+          or (key.0 == bidder and lots.has(key.1) and not _rest.has(key.1)))
+    }
+
+    invariant every name: Text {
+      every other: Text {
+        every held: Text {
+          @holds(name, other, held)
+            == ((old self).holds(name, other, held)
+              or (name == bidder and other == group and lots.has(held) and not _rest.has(held)))
+        }
+      }
+    }
+
+    @groups.get_or_insert((bidder, lot), []).push(group)
+  }
+}
+
 pub spec fn Instructions.holds(self, bidder: Text, group: Text, lot: Text) -> Bool {
   @groups.get((bidder, lot)) is some(names) and names.has(group)
+}
+
+// Its groups hold what the earlier ones did, and these lots, and nothing else.
+pub spec fn Instructions.adds_group_to(
+  self,
+  earlier: Instructions,
+  bidder: Text,
+  group: Text,
+  lots: Set<Text>,
+) -> Bool {
+  every name: Text {
+    every other: Text {
+      every lot: Text {
+        @holds(name, other, lot)
+          == (earlier.holds(name, other, lot)
+            or (name == bidder and other == group and lots.has(lot)))
+      }
+    }
+  }
+}
+
+pub spec fn Instructions.binds(self, bidder: Text) -> Bool {
+  @limits.has(bidder) or any key, _ in @groups { key.0 == bidder }
 }
 
 // None of these holds a limit, since that's as secret as a maximum.
