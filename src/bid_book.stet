@@ -106,6 +106,13 @@ pub spec fn BidBook.has_bidder(self, bidder: Text) -> Bool {
   any _, name in @spellings { name == bidder }
 }
 
+pub spec fn BidBook.limit_count(self) -> Int { @instructions.limits.size }
+pub spec fn BidBook.limit_of(self, bidder: Text) -> Money? { @instructions.limits.get(bidder) }
+
+pub spec fn BidBook.group_holds(self, bidder: Text, group: Text, lot: Text) -> Bool {
+  @instructions.holds(bidder, group, lot)
+}
+
 // The name has bid under exactly this spelling, and no name that looks like it has.
 pub spec fn BidBook.is_unmistakable(self, bidder: Text) -> Bool {
   @has_bidder(bidder) and every _, name in @spellings { not is_lookalike(bidder, name) }
@@ -199,7 +206,10 @@ pub fn BidBook.add_limit(edit self, bidder: Str, limit: Money) fails Instruction
   claim succeeds
     == ((old self).is_unmistakable(bidder) and not (old @instructions).limits.has(bidder))
   claim if fails { @is_unchanged_from(old self) }
-  claim if succeeds { @instructions.limits.get(bidder) == limit }
+  claim if succeeds {
+    @limit_of(bidder) == limit and @limit_count() == (old self).limit_count() + 1
+  }
+
   claim every other: Text {
     other == bidder or @instructions.limits.get(other) == (old @instructions).limits.get(other)
   }

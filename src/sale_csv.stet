@@ -185,9 +185,28 @@ pub fn read_bids(text: Str, take book: BidBook) -> BidBook fails Invalid {
 
 // Returns the book with the limits added. The columns are bidder and limit.
 pub fn read_limits(text: Str, take book: BidBook) -> BidBook fails Invalid {
+  // Every row that isn't blank adds one limit, for its own bidder.
+  claim if succeeds {
+    result.limit_count() == (old book).limit_count() + row_count(text)
+  }
+
+  claim if succeeds {
+    every csv.Reader.decode<LimitRow> returned row { result.limit_of(row.bidder) == row.limit }
+  }
+
+  claim if succeeds { all_rows(text).all(is_one_line) }
+
+  // No amount has more than two digits after its point.
+  claim if succeeds {
+    every csv.Reader.decode<LimitRow>(source) returned _ { fits_two_places(source, "limit") }
+  }
+
   span = Span.one_line("a limit")
   var reader = read_header<LimitRow>(text, span)
   while next_row<LimitRow>(edit reader, span, ["limit"]) is some(row) {
+    invariant book.limit_count() + rows_left(reader) == (old book).limit_count() + row_count(text)
+    invariant if unread_rows(reader).all(is_one_line) { all_rows(text).all(is_one_line) }
+
     book.add_limit(row.bidder, row.limit) catch problem {
       fail invalid_at(reader.line, "{problem}")
     }
@@ -198,9 +217,23 @@ pub fn read_limits(text: Str, take book: BidBook) -> BidBook fails Invalid {
 
 // Returns the book with the groups added. The columns are bidder, group and lot.
 pub fn read_either(text: Str, take book: BidBook) -> BidBook fails Invalid {
+  // Every row that's decoded puts its lot in its bidder's group.
+  claim if succeeds {
+    every csv.Reader.decode<EitherRow> returned row {
+      result.group_holds(row.bidder, row.group, row.lot)
+    }
+  }
+
+  claim if succeeds { all_rows(text).all(is_one_line) }
+
   span = Span.one_line("an either/or row")
   var groups = Map<(Text, Text), GroupRows>(), reader = read_header<EitherRow>(text, span)
   while next_row<EitherRow>(edit reader, span, []) is some(row) {
+    invariant if unread_rows(reader).all(is_one_line) { all_rows(text).all(is_one_line) }
+    invariant every csv.Reader.decode<EitherRow> returned seen {
+      groups.get((seen.bidder, seen.group)) is some(known) and known.lots.has(seen.lot)
+    }
+
     // add_group checks this too, but only here is the row's line known.
     book.check_bid(row.bidder, row.lot) catch problem { fail invalid_at(reader.line, "{problem}") }
 
@@ -211,13 +244,26 @@ pub fn read_either(text: Str, take book: BidBook) -> BidBook fails Invalid {
     }
   }
 
+  add_groups(edit book, groups)
+  book
+}
+
+fn add_groups(edit book: BidBook, groups: Map<(Text, Text), GroupRows>) fails Invalid {
+  claim if succeeds {
+    every key, rows in groups {
+      every lot in rows.lots { book.group_holds(key.0, key.1, lot) }
+    }
+  }
+
   for (bidder, group), rows in groups {
+    invariant every key, done in groups {
+      _rest.has(key) or every lot in done.lots { book.group_holds(key.0, key.1, lot) }
+    }
+
     book.add_group(bidder, group, rows.lots) catch problem {
       fail invalid_at(rows.first_line, "{problem}")
     }
   }
-
-  book
 }
 
 fn read_header<Row: csv.Csv>(text: Str, span: Span) -> csv.Reader fails Invalid {
