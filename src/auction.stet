@@ -146,11 +146,33 @@ pub proof fn order_is_ignored(terms: Terms, increments: Increments, bids: [Bid],
     is_first_standing(bid, bids) == is_first_standing(bid, shuffled)
   }
 
+  only_standing_bids_count(terms, increments, bids, shuffled)
+}
+
+pub spec fn stand_alike(bids: [Bid], others: [Bid]) -> Bool {
+  every bid in bids {
+    if is_first_standing(bid, bids) { is_first_standing(bid, others) }
+  }
+    and every bid in others {
+      if is_first_standing(bid, others) { is_first_standing(bid, bids) }
+    }
+}
+
+pub proof fn only_standing_bids_count(
+  terms: Terms,
+  increments: Increments,
+  bids: [Bid],
+  others: [Bid],
+) {
+  require stand_alike(bids, others)
+
+  claim settle(terms, increments, bids) == settle(terms, increments, others)
+
   // The ranking has no ties, so the top two, which decide everything, are the same either way.
-  prove every bid in ranked(bids) { ranked(shuffled).has(bid) }
-  prove every bid in ranked(shuffled) { ranked(bids).has(bid) }
-  prove ranked(bids).get(0) == ranked(shuffled).get(0)
-  prove ranked(bids).get(1) == ranked(shuffled).get(1)
+  prove every bid in ranked(bids) { ranked(others).has(bid) }
+  prove every bid in ranked(others) { ranked(bids).has(bid) }
+  prove ranked(bids).get(0) == ranked(others).get(0)
+  prove ranked(bids).get(1) == ranked(others).get(1)
 }
 
 pub spec fn is_first_standing(bid: Bid, bids: [Bid]) -> Bool {

@@ -1,4 +1,6 @@
 // A whole sale: its lots, the bids that have been left on each, and the bidders' instructions.
+part row_order
+
 import ./auction { Terms, settle }
 import ./bids { Bid, standing_by_bidder, stands }
 import ./increments { Increments }

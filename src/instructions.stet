@@ -67,6 +67,17 @@ pub spec fn Instructions.adds_group_to(
   }
 }
 
+// They have the same limits and groups, in whatever order those were given.
+pub spec fn Instructions.means_same(self, other: Instructions) -> Bool {
+  every bidder: Text { @limits.get(bidder) == other.limits.get(bidder) } and every bidder: Text {
+    every group: Text {
+      every lot: Text {
+        @holds(bidder, group, lot) == other.holds(bidder, group, lot)
+      }
+    }
+  }
+}
+
 pub spec fn Instructions.binds(self, bidder: Text) -> Bool {
   @limits.has(bidder) or any key, _ in @groups { key.0 == bidder }
 }
