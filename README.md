@@ -11,6 +11,13 @@ no maximum reaches both the reserve and the opening price. [NOTES.md](NOTES.md) 
 **Revised bids.** A bidder's latest maximum on a lot replaces their earlier ones, whether it's higher
 or lower, and counts from the time of the revision. Repeating the same maximum keeps its first time.
 
+**Limits and either/or bids.** A bidder may set the most that their prices may add up to, and name
+groups of lots of which they want at most one. Lots are sold in their listed order. On each, once
+revisions are worked out, a bid lapses if its bidder has bought another lot from a group that holds
+this one, or has nothing left of their limit. If less is left than their maximum, the bid is cut to
+what's left, and keeps its time. The lot is then settled as if the bids still in force were its only
+ones, or is `unsold (no bids left in force)` if they've all lapsed.
+
 ## The command
 
     $ stet build
@@ -31,16 +38,27 @@ only spaces. Line numbers in refusals still count it.
 | Bids | `lot`, `bidder`, `maximum`, `placed` | `placed` is a time with its zone, such as `2027-01-05T09:00:00Z` or `2027-01-05T10:00:00+01:00`. |
 | Lots | `lot`, `opening`, `reserve` | An empty `reserve` means none. Results follow this file's order. Two lots can't look alike, as `12A` and `12a` do. |
 | Increments | `from`, `increment` | A band runs from `from` up to the next band. The lowest starts from 0. |
+| Limits | `bidder`, `limit` | Optional, by `--limits FILE`. A limit may be 0, but not empty. Anyone unlisted has no limit. |
+| Either/or | `bidder`, `group`, `lot` | Optional, by `--either FILE`. Group names are each bidder's own, and a lot may be in several of their groups. |
 
 The name is a bidder's only identity, so someone who's written in two ways, such as `Ann Lee` and
 `A. Lee`, bids against themselves. It's safest to put a client number in `bidder`, always written
 one way, since `007` and `7` are two people too.
 
+So that a slip can't free someone from an instruction, these are refused:
+
+- a name in the limits or either/or file that has no bid under exactly that spelling, or that looks
+  like another name that has bid anywhere in the sale;
+- a second limit for a bidder, or a repeated either/or row;
+- an either/or row for a lot that its bidder hasn't bid on;
+- a group with only one lot, or two of a bidder's groups whose names look alike.
+
 Amounts are exact to two decimal places, and are written like `1500` or `1500.25`. A third digit
 after the point is refused even if it's a zero, since `1.500` may have been meant as 1500.
 
-In the bids file each row has to be on one line, and so does the header. A cell there that holds a
-line break is refused, in any column, since two stray quotes could hide a bid in it.
+In the bids, limits and either/or files each row has to be on one line, and so does the header. A
+cell there that holds a line break is refused, in any column, since two stray quotes could hide a
+row in it.
 
 In the lots and increments files, a quoted cell may run over several lines. It's refused if one of
 them could be another row: a line that has a number with no letters, and enough commas around it to
@@ -48,8 +66,24 @@ be the `opening` or the `increment`. So two stray quotes there can still hide a 
 a cell, or whose own amount is missing or has letters in it, such as `500 GBP`.
 
 The command exits with 0 once every lot is settled, sold or not. It exits with 1 if a file's contents
-are invalid, and then says why and settles nothing. 2 means a wrong command line, such as one that
-gives an option twice, or a file that can't be read as text, and 3 means that output was lost.
+or a statement's name are invalid, and then says why and settles nothing. 2 means a wrong command
+line, such as one that gives an option twice, or a file that can't be read as text, and 3 means that
+output was lost.
+
+### Statements
+
+`--statement NAME` prints one bidder's statement in place of the results, with or without the
+optional files. The name is checked as a limit's is. There's a line for each lot that they bid on:
+
+```text
+Lot 1: bought for 210.00
+Lot 2: not bought
+Lot 3: not bought (bid cut to 190.00 by the limit)
+Lot 4: not bought (lapsed, lot 1 was bought instead)
+Lot 5: bought for 190.00
+Lot 6: not bought (lapsed, limit used up)
+Total: 400.00
+```
 
 ## The library
 
@@ -77,16 +111,20 @@ fn main() {
 |-|-|
 | `settle` | One lot. Its `Outcome` is `:sold`, with the winner, the price and a reason, or `:unsold` with a reason. |
 | `Terms`, `Bid`, `Increments`, `Money` | A lot's opening price and reserve, a bid, the table and an amount |
-| `explain` | An outcome in words |
-| `BidBook` | A sale of many lots: `add_lot`, `add_bid` and `results` |
-| `read_increments`, `read_lots`, `read_bids` | The files above |
+| `explain`, `explain_statement` | An outcome or a statement in words |
+| `BidBook` | A sale of many lots: `add_lot`, `add_bid`, `add_limit`, `add_group`, `results` and `statement` |
+| `Statement` | Each lot's `Fate` for one bidder, and `total_cents()`, which may be more than a `Money` can hold |
+| `read_increments`, `read_lots`, `read_bids`, `read_limits`, `read_either` | The files above |
+
+Add a bidder's bids before their limit or their groups, and give each group whole, in one call or
+one file. Each call of `statement` settles the whole sale.
 
 ## What's proved, and what's only tested
 
 ### Proved
 
 These hold for all bids, terms and tables that the library can be given. A maximum here is the one
-that stands after revisions.
+that stands after revisions. In a sale with instructions, they hold of each lot's bids in force.
 
 - Nobody is charged more than their maximum.
 - A lot is sold exactly when a maximum reaches both the reserve and the opening price. It's never
@@ -100,16 +138,30 @@ that stands after revisions.
 - A table of increments is accepted exactly when it puts every price in one band.
 - A `BidBook` keeps every bid that it accepts, and settles each lot from that lot's own bids. It
   refuses a bid only if the lot isn't listed, or if the name looks like another bidder's on that
-  lot. No lot in it ever has two bidders whose names it finds alike.
+  lot, or like that of a bidder who has a limit or a group. No lot in it ever has two bidders whose
+  names it finds alike.
 - A `BidBook` never has two lots whose names it finds alike, and that's its only reason to refuse a
   lot.
-- When a file is accepted, it adds exactly as many bands, lots or bids as it has CSV rows below its
-  header that aren't blank. Each row that was decoded is there with its values unchanged, and
-  reading bids loses none of the earlier ones.
-- No cell of an accepted bids file holds a line break, even in the header. That's why each line is
-  one bid, though the proofs count CSV rows, and only the tests count lines.
+- When a file is accepted, it adds exactly as many bands, lots, bids or limits as it has CSV rows
+  below its header that aren't blank. Each row that was decoded is there with its values unchanged,
+  in an either/or file too, and reading bids loses none of the earlier ones.
+- No cell of an accepted bids, limits or either/or file holds a line break, even in the header.
+  That's why each line is one row, though the proofs count CSV rows, and only the tests count lines.
 - No amount that's decoded from an accepted file has more than two digits after its point.
 - Settling a lot never panics or overflows, however large the amounts.
+
+For the limits and groups that a `BidBook` holds:
+
+- Nobody's prices add up to more than their limit, and nobody buys two lots of one group.
+- A bid is cut or lapses exactly as described above. With no instructions, each lot's outcome is
+  just what `settle` gives.
+- The order in which bids, limits and groups were added changes no result.
+- A limit, a group or a statement is only accepted for a name that has bid, and that the book finds
+  like no other bidder's. A statement is refused for no other reason, and a limit only if it's the
+  bidder's second. A group has at least two lots, and its bidder has bid on each.
+- A `Statement` has a line for each lot that its bidder bid on, in selling order. Each gives the
+  price in the results, or else truly says whether the bid was cut or lapsed, and why. Its total is
+  the exact sum of their prices in the results.
 
 An `Outcome` keeps the sale's secrets. It's proved to stay exactly the same if you change:
 
@@ -132,12 +184,19 @@ An `Outcome` keeps the sale's secrets. It's proved to stay exactly the same if y
   notes have to be refused or change nothing. These go unnoticed: a file that's cut off between rows
   or inside its last cell, as when a reserve of `3000` becomes `30`; a slip that leaves another
   valid amount; and a damaged lot or band between two stray quotes, as described above.
-- **The wording, and the command's output and exit codes.** The proofs stop at the `Outcome`. For
-  generated sales, the command has to print what the library says. For pairs of sales that differ
-  only in a secret, it has to print the same, even in a refusal. Nothing covers how long it takes.
+- **The rest of the either/or file's rules.** Refusing a repeated row or two groups that look alike
+  is tested by examples. That the file adds all of its rows and nothing else is tested by generated
+  sales, whose three files are shuffled.
+- **That a statement names no other bidder.** In generated sales, it has to stay the same when all
+  the others are renamed.
+- **The wording, and the command's output and exit codes.** The proofs stop at the `Outcome` and the
+  `Statement`. Examples check that a refusal gives its line and quotes no limit. For generated
+  sales, the command has to print what the library says. For pairs of sales that differ only in a
+  secret, it has to print the same, even in a refusal. Nothing covers how long it takes.
 
-The tests also compare whole outcomes with a simple model, run both examples on this page, call the
-library from another project, and run 400,000 bids through the built command.
+The tests also compare whole outcomes, sales and statements with simple models, run the example sale
+and the example program on this page, and call the library from another project. They run a million
+bids through the built command, with a limit and a group for each of 100,000 bidders.
 
 ### Checked as it runs
 
