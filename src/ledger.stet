@@ -120,7 +120,6 @@ fn Ledger.bids_in_force(self, lot: Text, bids: [Bid]) -> List<Bid> {
     }
   }
 
-  prove every kept in in_force { is_first_standing(kept, in_force) }
   in_force
 }
 

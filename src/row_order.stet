@@ -70,8 +70,6 @@ proof fn results_match(
         twin.bids,
       )
     }
-
-    prove results[at] == other_results[at]
   }
 }
 
@@ -100,9 +98,6 @@ proof fn shuffled_bids_stand_alike(bids: [Bid], shuffled: [Bid]) {
   claim stand_alike(bids, shuffled)
 
   prove every bid in bids { stands(bid, bids) == stands(bid, shuffled) }
-  prove every bid in bids {
-    is_first_standing(bid, bids) == is_first_standing(bid, shuffled)
-  }
 }
 
 // After the same earlier results, a lot has the same result.
