@@ -57,6 +57,7 @@ pub type BidBook {
     @is_unmistakable(key.0) and @has_bid_on(key.0, key.1)
   }
 
+  // `instructed` and `roster` agree with the instructions and the bids.
   claim every key, name in @instructed { key == appearance(name) and @instructions.binds(name) }
   claim every bidder, _ in @instructions.limits { @instructed.get(appearance(bidder)) == bidder }
   claim every key, _ in @instructions.groups { @instructed.get(appearance(key.0)) == key.0 }
@@ -257,8 +258,10 @@ pub fn BidBook.add_group(edit self, bidder: Str, group: Str, lots: Set<Text>)
   }
 
   if lots.size < 2 { fail :too_few_lots(bidder, group) }
-  prove lots.has(lots.key_at(0))
   @instructions.add_group(bidder, group, lots)
+
+  // The group isn't empty, so its bidder now has an instruction, and nobody has lost one.
+  prove lots.has(lots.key_at(0))
   prove @instructions.groups.has((bidder, lots.key_at(0)))
   prove @instructions.binds(bidder)
   prove every name: Text {

@@ -19,6 +19,7 @@ pub type Ledger {
   left: Map<Text, Money>,                        // What's left of each limit.
   used_groups: Map<(Text, Text), Size> = Map(),  // By bidder and group, the result that used it.
 }
+  // `left` and `used_groups` agree with the results.
   claim every bidder, _ in @left { @instructions.limits.has(bidder) }
   claim every bidder, limit in @instructions.limits {
     @left.get(bidder) is some(left) and left.units == limit.units - cents_spent(@results, bidder)
@@ -92,6 +93,8 @@ fn Ledger.bids_in_force(self, lot: Text, bids: [Bid]) -> List<Bid> {
   }
 
   standing = standing_by_bidder(bids).values()
+
+  // Each bidder has just one bid here, so each that's kept below still stands.
   prove every bid in standing { is_first_standing(bid, bids) }
   prove every bid in bids {
     if is_first_standing(bid, bids) { standing.has(bid) }

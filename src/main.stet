@@ -22,9 +22,8 @@ Options is cli.Cli {
   bids as "BIDS",
   lots as "--lots FILE",
   increments as "--increments FILE",
-  limits as "--limits FILE"
-
-  either as "--either FILE"
+  limits as "--limits FILE",
+  either as "--either FILE",
   statement as "--statement NAME"
 }
 
