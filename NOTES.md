@@ -2,19 +2,24 @@
 
 ## Open questions about the spec
 
-None.
+- **What should rounding do when the next step is above the winner's maximum?** The rounding ticket
+  says that a price between steps goes up to the higher one, but rules 1 and 13 forbid that here, and
+  they come first. So the price stops at the maximum, or at what's left of the limit, as it does when
+  a maximum is short of an increment. With steps of 10, a maximum of 195 against 183 pays 195.00,
+  `rounded up to their maximum`. The other choice is to leave it at 193.00, but that's off the steps
+  too, and would hint at a maximum that isn't the price.
 
 ## Rules that must always hold
 
-Rules 1 to 4, 8 and 9 are about the bids in force on a lot. A bid that has lapsed doesn't count, and
-one that's cut has the cut amount as its maximum.
+Rules 1 to 4, 8, 9 and 17 are about the bids in force on a lot. A bid that has lapsed doesn't count,
+and one that's cut has the cut amount as its maximum.
 
 1. Nobody is charged more than their maximum. If they revised it, that means the latest one.
 2. A lot is sold exactly when some maximum reaches both the reserve and the opening price, and it's
    never sold for less than either.
 3. The highest maximum wins, and equal maximums go to the earliest bid.
 4. The winner pays one increment above the runner-up's maximum, or the opening price if alone. Only
-   rules 1 and 2 move that price.
+   rules 1, 2 and 17 move that price.
 5. Nobody bids against themselves.
 6. The order in which the bids are listed never changes a result.
 7. No bid is silently dropped: input that can't be understood settles nothing.
@@ -38,6 +43,10 @@ one that's cut has the cut amount as its maximum.
     for a name that has bid under exactly that spelling, and that looks like no other bidder's in
     the sale. Nobody has two limits, or two groups whose names look alike. A group has at least two
     lots, and its bidder has bid on each.
+17. Only if rounding is asked for, a price that's between two steps goes up to the higher one, or to
+    the winner's maximum if that's less. Rounding never lowers a price, never takes it past the next
+    step, and never moves one that's on a step. It's the rounded price that uses up a limit, and
+    that a statement gives.
 
 ## Other rules that a user would notice
 
@@ -47,7 +56,10 @@ one that's cut has the cut amount as its maximum.
 - Equal maximums at the same instant go to the bidder whose name sorts first by its bytes, and the
   explanation says so.
 - The increment is from the band that holds the runner-up's maximum, even if the step crosses into
-  the next band. The price isn't rounded to a multiple of the increment.
+  the next band.
+- A price that's already the winner's maximum, as in a tie, isn't rounded even if it's between steps.
+- `raised to the reserve, rounded up` shows that the reserve is less than a step below the price.
+  Neither the words nor the `Outcome` give the price before rounding, since that's the reserve.
 - The name is a bidder's only identity. So `Ann Lee` and `A. Lee` bid against each other, and so do
   `Νίκος` and `ΝΙΚΟΣ`, whose capitals drop the accent, and `007` and `7`.
 - A file needn't end with a line break.
