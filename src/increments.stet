@@ -1,5 +1,5 @@
 // The house's table of bidding increments.
-import ./money { Money, PositiveMoney }
+import ./money { Amount, Money, PositiveMoney }
 
 // A band covers the prices from `from` up to, but not including, the start of the next band.
 pub data Band { from: Money, increment: PositiveMoney }
@@ -49,4 +49,15 @@ pub fn Increments.at(self, price: Money) -> PositiveMoney {
   }
 
   @bands[@bands.partition_point(band => band.from <= price) - 1].increment
+}
+
+// Returns how far a price is below the next step, or 0 if it's on one. This gives the gap and not
+// the step, since that may be above the largest amount.
+pub fn Increments.gap_to_step(self, price: Money) -> Money {
+  above = @bands.partition_point(band => band.from <= price)
+  band = @bands[above - 1]
+  excess = Amount.units((price - band.from).units % band.increment.units)
+  if excess == 0 { return 0 }
+  gap = band.increment - excess
+  if @bands.get(above) is some(next) { min(gap, next.from - price) } else { gap }
 }
