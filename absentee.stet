@@ -27,6 +27,7 @@ pub type Terms = auction.Terms
 pub type Outcome = auction.Outcome
 pub type Sale = auction.Sale
 pub type PriceReason = auction.PriceReason
+pub type Rounding = auction.Rounding
 pub type Step = auction.Step
 pub type UnsoldReason = auction.UnsoldReason
 

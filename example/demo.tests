@@ -41,3 +41,11 @@ test "a user of the library can give instructions, and ask for a statement" {
   expect statement.total_cents() == 10_000
   expect absentee.explain_statement(statement).ends_with("by the limit)\nTotal: 100.00\n")
 }
+
+test "a user of the library can round prices up" {
+  increments = absentee.read_increments("from,increment\n0,10\n").rounding_up()
+  bid = Bid { bidder: "Ann", maximum: 300, placed: Timestamp.parse("2027-01-05T09:00:00Z") }
+  expect settle(Terms { opening: 52 }, increments, [bid]) is :sold(sale)
+    and sale.price == 60
+    and sale.rounding == absentee.Rounding.up_to_step
+}

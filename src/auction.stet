@@ -8,7 +8,7 @@ import ./money { Money, PositiveMoney }
 pub data Terms { opening: Money, reserve: Money = 0 }
 
 pub type Outcome = sold(Sale) | unsold(UnsoldReason)
-pub data Sale { winner: Text, price: Money, reason: PriceReason }
+pub data Sale { winner: Text, price: Money, reason: PriceReason, rounding: Rounding = :unchanged }
 
 pub type UnsoldReason =
   | no_bids
@@ -24,6 +24,13 @@ pub type PriceReason =
   | tie_won_by_name  // The equal maximums were placed at the same instant.
   | raised_to_opening
   | raised_to_reserve
+
+// How the price was moved from the one that its reason gives. That one isn't kept, since it may be
+// the reserve.
+pub type Rounding =
+  | unchanged
+  | up_to_step
+  | up_to_maximum  // The winner's maximum is short of the next step.
 
 // The runner-up's maximum, and the increment of the band that it's in.
 pub data Step { runner_up: PositiveMoney, increment: PositiveMoney }
@@ -130,7 +137,8 @@ pub fn settle(terms: Terms, increments: Increments, bids: [Bid]) -> Outcome {
     none => (terms.opening, PriceReason.only_bidder)
   }
 
-  :sold(raised_to_terms(Sale { winner: best.bidder, price, reason }, terms))
+  sale = raised_to_terms(Sale { winner: best.bidder, price, reason }, terms)
+  :sold(if increments.rounds_up { rounded_up(sale, best.maximum, increments) } else { sale })
 }
 
 pub proof fn order_is_ignored(terms: Terms, increments: Increments, bids: [Bid], shuffled: [Bid]) {
@@ -221,5 +229,19 @@ fn raised_to_terms(take sale: Sale, terms: Terms) -> Sale {
     Sale { ..sale, price: terms.opening, reason: :raised_to_opening }
   } else {
     sale
+  }
+}
+
+// The price stops at the winner's maximum, even if that's between two steps.
+fn rounded_up(take sale: Sale, maximum: Money, increments: Increments) -> Sale {
+  require sale.price <= maximum
+
+  gap = increments.gap_to_step(sale.price)
+  if gap == 0 or sale.price == maximum {
+    sale
+  } else if gap <= maximum - sale.price {
+    Sale { ..sale, price: sale.price + gap, rounding: :up_to_step }
+  } else {
+    Sale { ..sale, price: maximum, rounding: :up_to_maximum }
   }
 }

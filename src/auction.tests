@@ -81,6 +81,34 @@ test "the largest amounts don't overflow" {
     == sold("Bob", most, :partial_increment(Step { runner_up: most - 1, increment: 25 }))
 }
 
+// The opening price is 100. Returns the winner's price, and how it was rounded.
+fn rounded(bids: [Bid], reserve: Money = 0) -> (Money, Rounding) {
+  outcome = settle(Terms { opening: 100, reserve }, house_increments().rounding_up(), bids)
+  :sold(sale) = outcome else panic("the lot is meant to sell")
+  (sale.price, sale.rounding)
+}
+
+test "rounding moves a price that's between steps, and no other" {
+  ann = bid("Ann", each(200, 500), 1)
+  expect rounded([ann, bid("Bob", each(180.01, 189.99), 2)]) == (200, :up_to_step)
+  expect rounded([ann, bid("Bob", 180, 2)]) == (190, :unchanged)
+  expect rounded([ann], 133) == (140, :up_to_step)
+}
+
+test "rounding stops at the winner's latest maximum" {
+  bob = bid("Bob", 183, 3)
+  expect rounded([bid("Ann", 500, 1), bid("Ann", 199.99, 2), bob]) == (199.99, :up_to_maximum)
+  expect rounded([bid("Ann", 135, 1)], 133) == (135, :up_to_maximum)
+
+  maximum: PositiveMoney = each(183, 187, 193)
+  expect rounded([bid("Ann", maximum, 1), bob]) == (maximum, :unchanged)
+}
+
+test "rounding the largest amounts doesn't overflow" {
+  most = Amount.units(Int.max_value())
+  expect rounded([bid("Ann", most, 1)], most - 0.01) == (most, :up_to_maximum)
+}
+
 // The generated values are few, so that ties, revisions and the edges of bands come up often.
 type Bidder = ann | bob | cy
 type Small = Int where 1 <= it <= 12
@@ -102,7 +130,7 @@ fn model_current(offers: [Offer], bidder: Bidder) -> Offer? {
 }
 
 // Plays the auctioneer, with increments of 1 below 5 and of 3 from there on.
-fn model_outcome(offers: [Offer], opening: Int, reserve: Int) -> Outcome {
+fn model_outcome(offers: [Offer], opening: Int, reserve: Int, rounds_up: Bool) -> Outcome {
   current = Bidder.all.filter_map(bidder => model_current(offers, bidder))
   best = current.min_by(offer => (-offer.maximum, offer.second)) else return :unsold(:no_bids)
   if current.all(offer => offer.maximum < opening) { return :unsold(:below_opening) }
@@ -129,11 +157,19 @@ fn model_outcome(offers: [Offer], opening: Int, reserve: Int) -> Outcome {
     price += 1
   }
 
-  sold(best.bidder.name, Amount(price), reason)
+  steps = [0, 1, 2, 3, 4, 5, 8, 11, 14]
+  var rounding = Rounding.unchanged
+  while rounds_up and not steps.has(price) and price < best.maximum {
+    price += 1
+    rounding = if steps.has(price) { :up_to_step } else { :up_to_maximum }
+  }
+
+  :sold(Sale { winner: best.bidder.name, price: Amount(price), reason, rounding })
 }
 
-fn settle_offers(offers: [Offer], opening: Int, reserve: Int) -> Outcome {
-  increments = Increments.new([Band { from: 0, increment: 1 }, Band { from: 5, increment: 3 }])
+fn settle_offers(offers: [Offer], opening: Int, reserve: Int, rounds_up: Bool = false) -> Outcome {
+  var increments = Increments.new([Band { from: 0, increment: 1 }, Band { from: 5, increment: 3 }])
+  if rounds_up { increments = increments.rounding_up() }
   bids = offers.map(offer => bid(offer.bidder.name, Amount(offer.maximum), offer.second))
   settle(Terms { opening: Amount(opening), reserve: Amount(reserve) }, increments, bids)
 }
@@ -143,7 +179,10 @@ test "the winner, the price and the reason match a simple model" (
   opening: Small,
   reserve: Small,
 ) {
-  expect settle_offers(offers, opening, reserve) == model_outcome(offers, opening, reserve)
+  for rounds_up in [false, true] {
+    expect settle_offers(offers, opening, reserve, rounds_up)
+      == model_outcome(offers, opening, reserve, rounds_up)
+  }
 }
 
 test "a repeat changes nothing, even beside a higher maximum at the same instant" (
@@ -167,8 +206,11 @@ test "every small sale matches the model" {
   }
 
   for opening in [0, 5, 8] {
-    for reserve in [0, 5, 7, 8] {
-      expect settle_offers(offers, opening, reserve) == model_outcome(offers, opening, reserve)
+    for reserve in [0, 5, 6, 7, 8] {
+      for rounds_up in [false, true] {
+        expect settle_offers(offers, opening, reserve, rounds_up)
+          == model_outcome(offers, opening, reserve, rounds_up)
+      }
     }
   }
 }

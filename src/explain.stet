@@ -1,11 +1,14 @@
 // Puts an outcome or a statement into words. They never name a loser, and never give the winner's
 // maximum or the reserve unless that's the price.
-import ./auction { Outcome, PriceReason, UnsoldReason }
+import ./auction { Outcome, PriceReason, Rounding, UnsoldReason }
 import ./statement { Fate, Statement }
 
 pub fn explain(outcome: Outcome) -> Text {
   match outcome {
-    :sold(sale) => "sold to {sale.winner} for {sale.price} ({price_words(sale.reason)})"
+    :sold(sale) => {
+      why = price_words(sale.reason) + rounding_words(sale.rounding)
+      "sold to {sale.winner} for {sale.price} ({why})"
+    }
     :unsold(reason) => "unsold ({unsold_words(reason)})"
   }
 }
@@ -21,6 +24,12 @@ fn price_words(reason: PriceReason) -> Text {
     :raised_to_opening => "raised to the opening price"
     :raised_to_reserve => "raised to the reserve"
   }
+}
+
+table rounding_words(rounding: Rounding) -> Str {
+  :unchanged     => ""
+  :up_to_step    => ", rounded up"
+  :up_to_maximum => ", rounded up to their maximum"
 }
 
 table unsold_words(reason: UnsoldReason) -> Str {

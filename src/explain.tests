@@ -19,6 +19,14 @@ test "a sale gives its winner, its price and the reason for that price" {
   expect sale_words(:raised_to_reserve).ends_with("(raised to the reserve)")
 }
 
+test "a price that was rounded keeps its reason, and says how far it went" {
+  sale = Sale { winner: "Ann", price: 130, reason: :raised_to_reserve }
+  expect explain(:sold(Sale { ..sale, rounding: :up_to_step }))
+    == "sold to Ann for 130.00 (raised to the reserve, rounded up)"
+  expect explain(:sold(Sale { ..sale, rounding: :up_to_maximum }))
+    == "sold to Ann for 130.00 (raised to the reserve, rounded up to their maximum)"
+}
+
 test "an unsold lot says what was missing" {
   expect explain(:unsold(:no_bids)) == "unsold (no bids)"
   expect explain(:unsold(:below_opening)) == "unsold (no maximum reached the opening price)"

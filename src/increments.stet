@@ -4,8 +4,9 @@ import ./money { Amount, Money, PositiveMoney }
 // A band covers the prices from `from` up to, but not including, the start of the next band.
 pub data Band { from: Money, increment: PositiveMoney }
 
-// A table in which every price is in exactly one band.
-pub type Increments { pub readonly bands: List<Band> }
+// A table in which every price is in exactly one band. It also says whether prices are rounded up
+// to its steps, so that results and statements that share a table can't disagree about that.
+pub type Increments { pub readonly bands: List<Band>, pub readonly rounds_up: Bool = false }
   claim @bands.size > 0 and @bands[0].from == 0
   claim every i in 0..@bands.size {
     every j in 0..i { @bands[j].from < @bands[i].from }
@@ -39,6 +40,9 @@ pub fn Increments.new(bands: [Band]) -> Increments fails TableProblem {
 
   Increments { bands: sorted }
 }
+
+// Returns the same table, for a sale whose prices are rounded up to its steps.
+pub fn Increments.rounding_up(self) -> Increments { Increments { bands: @bands, rounds_up: true } }
 
 pub fn Increments.at(self, price: Money) -> PositiveMoney {
   // It's the increment of the highest band that starts at or below the price.
