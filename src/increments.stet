@@ -42,7 +42,7 @@ pub fn Increments.new(bands: [Band]) -> Increments fails TableProblem {
 }
 
 // Returns the same table, for a sale whose prices are rounded up to its steps.
-pub fn Increments.rounding_up(self) -> Increments { Increments { bands: @bands, rounds_up: true } }
+pub fn Increments.rounding_up(take self) -> Increments { Increments { ..self, rounds_up: true } }
 
 pub fn Increments.at(self, price: Money) -> PositiveMoney {
   // It's the increment of the highest band that starts at or below the price.

@@ -1,4 +1,5 @@
 // absentee BIDS --lots FILE --increments FILE [--limits FILE] [--either FILE] [--statement NAME]
+//   [--round-up]
 //
 // Reads the files, and prints one line for each lot, or else one bidder's statement.
 import cli
@@ -16,6 +17,7 @@ data Options {
   limits: cli.File?,     // CSV with the columns bidder and limit
   either: cli.File?,     // CSV with the columns bidder, group and lot
   statement: Text?,      // print this bidder's statement in place of the results
+  round_up: Bool,        // round prices up to the steps of the increments table
 }
 
 Options is cli.Cli {
@@ -25,6 +27,14 @@ Options is cli.Cli {
   limits as "--limits FILE",
   either as "--either FILE",
   statement as "--statement NAME"
+}
+
+// `reject_repeats` doesn't cover flags. A List would count them, but then --help would say that the
+// flag can be repeated.
+fn is_repeated(flag: Str) -> Bool {
+  args = Env.args()
+  options_end = args.find_where(arg => arg == "--") else args.size
+  args[..options_end].count(arg => arg == flag) > 1
 }
 
 // Reads a file and parses it. If its contents are invalid, the failure names the file.
@@ -48,7 +58,8 @@ fn invalid_in(file: cli.File, problem: Invalid) -> Invalid {
 }
 
 fn report(options: Options) -> Text {
-  increments = load(options.increments, sale_csv.read_increments)
+  var increments = load(options.increments, sale_csv.read_increments)
+  if options.round_up { increments = increments.rounding_up() }
   lots = load(options.lots, sale_csv.read_lots)
   var book = load_into(lots, options.bids, sale_csv.read_bids)
   if options.limits is some(file) { book = load_into(book, file, sale_csv.read_limits) }
@@ -70,6 +81,10 @@ fn report_error(exit_code: u8, message: Str) -> u8 {
 
 fn main() -> u8 {
   options = cli.read<Options>("absentee", reject_repeats: true) catch e { return cli.report(e) }
+  if is_repeated("--round-up") {
+    return cli.report(cli.invalid("absentee", "--round-up was given twice"))
+  }
+
   output = report(options) catch e {
     return match e {
       Invalid(problem) => report_error(1, problem.message)

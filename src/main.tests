@@ -510,3 +510,112 @@ test "a statement's total is exact, even above the largest amount" with scenario
     ])
   })
 }
+
+// Writes a sale whose lots open at 50, with the increments of README.md's example.
+fn write_stepped_sale(lots: [Str], offers: [Str]) {
+  write_sale(lots, offers)
+  write_rows("lots.csv", "lot,opening,reserve", lots.map(lot => "{lot},50,").join(" "))
+  write_rows("increments.csv", "from,increment", "0,5 100,10 500,50")
+}
+
+test "--round-up takes a price that's between two steps to the higher one" with scenarios {
+  (maximum, words) = each(
+    ("183", "200.00 (one increment of 10.00 above the runner-up's 183.00, rounded up)"),
+    ("180", "190.00 (one increment of 10.00 above the runner-up's 180.00)"),
+    ("180.01", "200.00 (one increment of 10.00 above the runner-up's 180.01, rounded up)"),
+    ("98", "110.00 (one increment of 5.00 above the runner-up's 98.00, rounded up)"),
+    ("495", "550.00 (one increment of 10.00 above the runner-up's 495.00, rounded up)"),
+  )
+
+  with_tool(() => {
+    write_stepped_sale(["1"], ["1,Ann,1000", "1,Bob,{maximum}"])
+    expect run_with("--round-up") == printed(["Lot 1: sold to Ann for {words}"])
+  })
+}
+
+test "without --round-up, a price stays between steps" with scenarios {
+  with_tool(() => {
+    write_stepped_sale(["1"], ["1,Ann,1000", "1,Bob,183"])
+    expect run_command(arguments) == printed([
+      "Lot 1: sold to Ann for 193.00 (one increment of 10.00 above the runner-up's 183.00)",
+    ])
+  })
+}
+
+test "an opening price or a reserve is rounded too" with scenarios {
+  with_tool(() => {
+    write_stepped_sale([], ["1,Ann,1000", "2,Ann,1000", "3,Ann,1000", "4,Ann,1000"])
+    write_rows("lots.csv", "lot,opening,reserve", "1,52, 2,50,333 3,0, 4,50,2000")
+    expect run_with("--round-up") == printed([
+      "Lot 1: sold to Ann for 55.00 (the opening price, as the only bidder, rounded up)",
+      "Lot 2: sold to Ann for 340.00 (raised to the reserve, rounded up)",
+      "Lot 3: sold to Ann for 0.00 (the opening price, as the only bidder)",
+      "Lot 4: unsold (no maximum reached the reserve)",
+    ])
+  })
+}
+
+test "each band's steps count from its own start" with scenarios {
+  (maximum, words) = each(
+    (65, "100.00 (one increment of 30.00 above the runner-up's 65.00, rounded up)"),
+    (101, "180.00 (one increment of 40.00 above the runner-up's 101.00, rounded up)"),
+  )
+
+  with_tool(() => {
+    write_stepped_sale(["1"], ["1,Ann,1000", "1,Bob,{maximum}"])
+    write_rows("increments.csv", "from,increment", "0,30 100,40")
+    expect run_with("--round-up") == printed(["Lot 1: sold to Ann for {words}"])
+  })
+}
+
+test "a statement gives the rounded prices" with scenarios {
+  with_tool(() => {
+    write_stepped_sale(["1", "2"], ["1,Ann,1000", "2,Ann,1000", "1,Bob,183", "2,Bob,98"])
+    expect run_with("--round-up --statement Ann")
+      == printed(["Lot 1: bought for 200.00", "Lot 2: bought for 110.00", "Total: 310.00"])
+  })
+}
+
+test "a rounded price uses up a limit, and rounding never goes past what's left" with scenarios {
+  with_tool(() => {
+    write_stepped_sale(
+      ["1", "2", "3"],
+      ["1,Ann,1000", "2,Ann,1000", "3,Ann,1000", "1,Bob,183", "2,Bob,98"],
+    )
+    expect run_with("--round-up {limits("Ann,305")}") == printed([
+      "Lot 1: sold to Ann for 200.00 (one increment of 10.00 above the runner-up's 183.00, rounded up)",
+      "Lot 2: sold to Ann for 105.00 (one increment of 5.00 above the runner-up's 98.00, rounded up to their maximum)",
+      "Lot 3: unsold (no bids left in force)",
+    ])
+
+    expect run_with("{limits("Ann,305")} {either("Ann,a,1 Ann,a,3")} --statement Ann --round-up")
+      == printed([
+        "Lot 1: bought for 200.00",
+        "Lot 2: bought for 105.00",
+        "Lot 3: not bought (lapsed, lot 1 was bought instead)",
+        "Total: 305.00",
+      ])
+  })
+}
+
+test "--round-up takes no value, and can't be given twice" with scenarios {
+  (options, words) = each(
+    ("--round-up --round-up", "--round-up was given twice"),
+    ("--round-up --statement Ann --round-up", "--round-up was given twice"),
+    ("--round-up={each("true", "false")}", "--round-up doesn't take a value"),
+  )
+
+  with_tool(() => {
+    write_stepped_sale(["1"], ["1,Ann,1000", "1,Bob,183"])
+    expect run_with(options)
+      == CommandResult { exit_code: 2, stderr: "absentee: {words} (see --help)\n" }
+  })
+}
+
+test "a file that's called --round-up isn't a second use of the option" with scenarios {
+  with_tool(() => {
+    write_file("--round-up", bids)
+    expect run_command("--lots lots.csv --increments increments.csv --round-up -- --round-up")
+      == run_command(arguments)
+  })
+}
