@@ -1,6 +1,6 @@
 // Compares whole sales with a slow model of the instructions, which looks back over every purchase.
 import random
-import ./auction { Sale }
+import ./auction { Rounding, Sale }
 import ./bid_book { BidBook }
 import ./explain { explain_statement }
 import ./helpers { bid }
@@ -79,8 +79,13 @@ fn Day.read_shuffled(self, layout: Layout, edit rng: random.Rng) -> BidBook {
 
 fn ones() -> Increments { Increments.new([Band { from: 0, increment: 1 }]) }
 
+// Most of the drawn amounts are between its steps.
+fn rounded_threes() -> Increments {
+  Increments.new([Band { from: 0, increment: 3 }]).rounding_up()
+}
+
 // Returns the results, and the text of each bidder's statement.
-fn Day.model(self) -> (List<LotResult>, Map<Text, Text>) {
+fn Day.model(self, increments: Increments) -> (List<LotResult>, Map<Text, Text>) {
   var results = List<LotResult>(), statements = Map<Text, Text>(), sales = List<(Text, Sale)>()
   for lot, terms in @lots {
     standing = standing_by_bidder(@offers.filter(offer => offer.lot == lot).map(offer => offer.bid))
@@ -103,7 +108,7 @@ fn Day.model(self) -> (List<LotResult>, Map<Text, Text>) {
       }
     }
 
-    var outcome = settle(terms, ones(), in_force)
+    var outcome = settle(terms, increments, in_force)
     if outcome == :unsold(:no_bids) and standing.size > 0 { outcome = :unsold(:none_in_force) }
     if outcome is :sold(sale) { sales.push((lot, sale)) }
     for bidder, note in notes {
@@ -132,13 +137,15 @@ test "results and statements match the model, in any layout and order of rows" (
   for _ in 0..10 {
     day = Day.draw(edit rng)
     book = day.read_shuffled(layout, edit rng)
-    (results, statements) = day.model()
-    expect book.results(ones()) == results
-    for name in BidderName.all {
-      if statements.get(name.label) is some(text) {
-        expect explain_statement(book.statement(name.label, ones())) == text
-      } else {
-        expect book.statement(name.label, ones()) fails :unknown_bidder(_)
+    for increments in [ones(), rounded_threes()] {
+      (results, statements) = day.model(increments)
+      expect book.results(increments) == results
+      for name in BidderName.all {
+        if statements.get(name.label) is some(text) {
+          expect explain_statement(book.statement(name.label, increments)) == text
+        } else {
+          expect book.statement(name.label, increments) fails :unknown_bidder(_)
+        }
       }
     }
   }
@@ -146,8 +153,19 @@ test "results and statements match the model, in any layout and order of rows" (
 
 test "the drawn sales have every kind of line" {
   var rng = random.new(1), text = ""
-  for _ in 0..100 { text.add(Day.draw(edit rng).model().1.values().join("")) }
+  for _ in 0..100 {
+    text.add(Day.draw(edit rng).model(ones()).1.values().join(""))
+  }
+
   expect text.contains(each("bought for 0.00", "not bought\n", "cut to", "instead", "used up"))
+}
+
+test "the drawn sales have every kind of rounding" {
+  var rng = random.new(1), results = List<LotResult>()
+  for _ in 0..100 { results.append(Day.draw(edit rng).model(rounded_threes()).0) }
+  for rounding in Rounding.all {
+    expect results.any(entry => entry.outcome is :sold(sale) and sale.rounding == rounding)
+  }
 }
 
 test "a statement is the same whatever the other bidders are called" (seed: u32, layout: Layout) {

@@ -1,6 +1,7 @@
 #!/bin/sh
 # Settles 200,000 bids on a single lot, and as many spread over 50,000 lots, against a table of
-# 100,000 bands. Then it lists the same bids backward, and expects the same results.
+# 100,000 bands. Then it lists the same bids backward, and expects the same results. Last, it
+# rounds a price up on each of those 50,000 lots.
 set -eu
 
 awk 'BEGIN { print "from,increment"; for (i = 0; i < 100000; i++) print i * 10 ",5" }' > increments.csv
@@ -18,7 +19,7 @@ awk 'BEGIN {
 
 settle() {
   { echo lot,bidder,maximum,placed; cat; } > bids.csv
-  "$PROGRAM" bids.csv --lots lots.csv --increments increments.csv
+  "$PROGRAM" bids.csv --lots lots.csv --increments increments.csv "$@"
 }
 
 settle < rows > forward
@@ -27,3 +28,6 @@ grep -q '^Lot 0: sold to p100000 for 100000.00 (their maximum' forward
 
 awk '{ rows[NR] = $0 } END { for (i = NR; i > 0; i--) print rows[i] }' rows | settle > backward
 cmp forward backward
+
+sed 's/,300,/,301,/' rows | settle --round-up > rounded
+[ "$(grep -c ': sold to p4 for 310.00 (one increment .*, rounded up)$' rounded)" = 50000 ]
