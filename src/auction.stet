@@ -1,5 +1,5 @@
 // Settles one lot: who wins it, at what price, and why.
-part reasons, secrecy
+part reasons, rounding, secrecy
 
 import ./bids { Bid, standing_by_bidder, stands }
 import ./increments { Increments }
@@ -69,9 +69,10 @@ pub fn settle(terms: Terms, increments: Increments, bids: [Bid]) -> Outcome {
     }
   }
 
-  // A bidder who's alone pays the opening price or the reserve, however many bids they left.
+  // Before any rounding, a bidder who's alone pays the opening price or the reserve, however many
+  // bids they left.
   claim if result is :sold(sale) and bids.all(bid => bid.bidder == sale.winner) {
-    sale.price == max(terms.opening, terms.reserve)
+    is_rounded_from(max(terms.opening, terms.reserve).units, sale, increments, bids)
   }
 
   // Otherwise it's one increment above the runner-up, within the lot's terms and the maximum.
@@ -81,10 +82,12 @@ pub fn settle(terms: Terms, increments: Increments, bids: [Bid]) -> Outcome {
         if stands(bid, bids)
             and bid.bidder == sale.winner
             and is_runner_up(second, sale.winner, bids) {
-          sale.price == min(
+          price = min(
             bid.maximum,
             max(second.maximum + increments.at(second.maximum), max(terms.opening, terms.reserve)),
           )
+
+          is_rounded_from(price.units, sale, increments, bids)
         }
       }
     }

@@ -26,7 +26,7 @@ pub TableProblem is Shown {
 // The bands may come in any order. A table that leaves a price with no increment, or with two, is
 // refused, since a guess would change what somebody pays.
 pub fn Increments.new(bands: [Band]) -> Increments fails TableProblem {
-  claim if succeeds { is_permutation(result.bands, bands) }
+  claim if succeeds { is_permutation(result.bands, bands) and not result.rounds_up }
   claim succeeds
     == (bands.any(band => band.from == 0) and every i in 0..bands.size {
       every j in 0..i { bands[j].from != bands[i].from }
@@ -42,7 +42,11 @@ pub fn Increments.new(bands: [Band]) -> Increments fails TableProblem {
 }
 
 // Returns the same table, for a sale whose prices are rounded up to its steps.
-pub fn Increments.rounding_up(take self) -> Increments { Increments { ..self, rounds_up: true } }
+pub fn Increments.rounding_up(take self) -> Increments {
+  claim result.rounds_up and result.bands == (old self).bands
+
+  Increments { ..self, rounds_up: true }
+}
 
 pub fn Increments.at(self, price: Money) -> PositiveMoney {
   // It's the increment of the highest band that starts at or below the price.
@@ -55,9 +59,29 @@ pub fn Increments.at(self, price: Money) -> PositiveMoney {
   @bands[@bands.partition_point(band => band.from <= price) - 1].increment
 }
 
+// A step is a band's start, or a whole number of its increments above that and below the next band.
+pub spec fn Increments.is_step(self, cents: Int) -> Bool {
+  opaque
+
+  any band in @bands {
+    band.from.units <= cents
+      and (cents - band.from.units) % band.increment.units == 0
+      and every other in @bands { other.from <= band.from or other.from.units > cents }
+  }
+}
+
+// No step is at or above `low` and below `high`.
+pub spec fn Increments.has_no_step(self, low: Int, high: Int) -> Bool {
+  every cents in low..high { not @is_step(cents) }
+}
+
 // Returns how far a price is below the next step, or 0 if it's on one. This gives the gap and not
 // the step, since that may be above the largest amount.
 pub fn Increments.gap_to_step(self, price: Money) -> Money {
+  claim never panics
+  claim @is_step(price.units + result.units)
+  claim @has_no_step(price.units, price.units + result.units)
+
   above = @bands.partition_point(band => band.from <= price)
   band = @bands[above - 1]
   excess = Amount.units((price - band.from).units % band.increment.units)

@@ -10,22 +10,29 @@ pub spec fn is_why_unsold(reason: UnsoldReason, terms: Terms, bids: [Bid]) -> Bo
   }
 }
 
-pub spec fn is_why_priced(sale: Sale, terms: Terms, increments: Increments, bids: [Bid]) -> Bool {
+// The price that a sale's reason gives, before any rounding.
+pub spec fn unrounded_cents(sale: Sale, terms: Terms) -> Int {
   match sale.reason {
-    :only_bidder => bids.all(bid => bid.bidder == sale.winner) and sale.price == terms.opening
+    :only_bidder | :raised_to_opening => terms.opening.units
+    :full_increment(step) => step.runner_up.units + step.increment.units
+    :raised_to_reserve => terms.reserve.units
+    :partial_increment(_) | :tie_won_by_time | :tie_won_by_name => sale.price.units
+  }
+}
+
+pub spec fn is_why_priced(sale: Sale, terms: Terms, increments: Increments, bids: [Bid]) -> Bool {
+  is_rounded_from(unrounded_cents(sale, terms), sale, increments, bids) and match sale.reason {
+    :only_bidder => bids.all(bid => bid.bidder == sale.winner)
     :full_increment(step) => is_real_step(step, sale.winner, increments, bids)
-      and sale.price == step.runner_up + step.increment
     :partial_increment(step) => is_real_step(step, sale.winner, increments, bids)
       and step.runner_up < sale.price < step.runner_up + step.increment
       and pays_maximum(sale, bids)
     :tie_won_by_time => is_tie(sale, bids) and was_first(sale, bids)
     :tie_won_by_name => is_tie(sale, bids) and not was_first(sale, bids)
-    :raised_to_opening => sale.price == terms.opening
-      and bids.any(bid => bid.bidder != sale.winner)
-      and is_above_bidding(sale, increments, bids)
-    :raised_to_reserve => sale.price == terms.reserve
-      and terms.reserve > terms.opening
-      and is_above_bidding(sale, increments, bids)
+    :raised_to_opening => bids.any(bid => bid.bidder != sale.winner)
+      and is_above_bidding(terms.opening, sale.winner, increments, bids)
+    :raised_to_reserve => terms.reserve > terms.opening
+      and is_above_bidding(terms.reserve, sale.winner, increments, bids)
   }
 }
 
@@ -63,10 +70,13 @@ pub spec fn was_first(sale: Sale, bids: [Bid]) -> Bool {
 }
 
 // One increment above the runner-up, if there is one, would have been less than the price.
-pub spec fn is_above_bidding(sale: Sale, increments: Increments, bids: [Bid]) -> Bool {
+pub spec fn is_above_bidding(
+  price: Money,
+  winner: Text,
+  increments: Increments,
+  bids: [Bid],
+) -> Bool {
   every second in bids {
-    if is_runner_up(second, sale.winner, bids) {
-      second.maximum + increments.at(second.maximum) < sale.price
-    }
+    if is_runner_up(second, winner, bids) { second.maximum + increments.at(second.maximum) < price }
   }
 }

@@ -88,6 +88,8 @@ spec fn fits_two_places(reader: csv.Reader, column: Str) -> Bool {
 
 // The columns are from and increment.
 pub fn read_increments(text: Str) -> Increments fails Invalid {
+  claim if succeeds { not result.rounds_up }
+
   // Every row that isn't blank becomes one band.
   claim if succeeds { result.bands.size == row_count(text) }
   claim if succeeds {

@@ -43,7 +43,8 @@ pub proof fn winners_maximum_is_hidden(
   prove ranked(bids).get(1)?.maximum == ranked(other_bids).get(1)?.maximum
 }
 
-// A reserve that's below the price could have been any amount up to the price, or none at all.
+// A reserve that's below the price before any rounding could have been any amount up to that, or
+// none at all.
 pub proof fn reserve_is_hidden(
   terms: Terms,
   increments: Increments,
@@ -52,7 +53,22 @@ pub proof fn reserve_is_hidden(
   other_reserve: Money,
 ) {
   require settle(terms, increments, bids) == :sold(sale)
-  require terms.reserve < sale.price and other_reserve <= sale.price
+  require terms.reserve.units < unrounded_cents(sale, terms)
+  require other_reserve.units <= unrounded_cents(sale, terms)
+
+  claim settle(Terms { ..terms, reserve: other_reserve }, increments, bids) == :sold(sale)
+}
+
+// A reserve that was rounded up to the price could have been any higher one that's still below it.
+pub proof fn rounded_reserve_is_hidden(
+  terms: Terms,
+  increments: Increments,
+  bids: [Bid],
+  sale: Sale,
+  other_reserve: Money,
+) {
+  require settle(terms, increments, bids) == :sold(sale) and sale.reason == :raised_to_reserve
+  require terms.reserve <= other_reserve < sale.price
 
   claim settle(Terms { ..terms, reserve: other_reserve }, increments, bids) == :sold(sale)
 }
