@@ -18,6 +18,16 @@ this one, or has nothing left of their limit. If less is left than their maximum
 what's left, and keeps its time. The lot is then settled as if the bids still in force were its only
 ones, or is `unsold (no bids left in force)` if they've all lapsed.
 
+**Rounding up.** If you ask for it, a price that falls between two bidding steps goes up to the
+higher one, and its reason ends with `, rounded up`. A band's steps are its start, and every whole
+number of its increments above that and below the next band. So the bands `0,30` and `100,40` give
+0, 30, 60, 90, 100, 140 and so on. Bids aren't rounded. It's the rounded price that uses up a limit
+and appears in a statement.
+
+Rounding never charges anyone more than their maximum, or than what's left of their limit. If the
+next step is above that, the price stops there, between steps, and its reason ends with
+`, rounded up to their maximum`. A price that was already there stays, and is worded as usual.
+
 ## The command
 
     $ stet build
@@ -28,6 +38,8 @@ ones, or is `unsold (no bids left in force)` if they've all lapsed.
     Lot 4: sold to Bob for 50.00 (the opening price, as the only bidder)
     Lot 5: sold to Ann for 400.00 (raised to the reserve)
     Lot 6: unsold (no maximum reached the reserve)
+
+`--round-up` rounds prices up to the steps. It takes no value, and goes with any other option.
 
 Each file is UTF-8 CSV with a header row. Rows and columns may come in any order. A blank row below
 the header, such as `,,,`, is skipped if it has the header's number of cells and each is empty or
@@ -111,6 +123,7 @@ fn main() {
 |-|-|
 | `settle` | One lot. Its `Outcome` is `:sold`, with the winner, the price and a reason, or `:unsold` with a reason. |
 | `Terms`, `Bid`, `Increments`, `Money` | A lot's opening price and reserve, a bid, the table and an amount |
+| `Increments.rounding_up()`, `Rounding` | The same table, set to round prices up in `settle`, `results` and `statement`. A sale's `rounding` is `:unchanged`, `:up_to_step` or `:up_to_maximum`. |
 | `explain`, `explain_statement` | An outcome or a statement in words |
 | `BidBook` | A sale of many lots: `add_lot`, `add_bid`, `add_limit`, `add_group`, `results` and `statement` |
 | `Statement` | Each lot's `Fate` for one bidder, and `total_cents()`, which may be more than a `Money` can hold |
@@ -123,8 +136,9 @@ one file. Each call of `statement` settles the whole sale.
 
 ### Proved
 
-These hold for all bids, terms and tables that the library can be given. A maximum here is the one
-that stands after revisions. In a sale with instructions, they hold of each lot's bids in force.
+These hold for all bids, terms and tables that the library can be given, with or without rounding. A
+maximum here is the one that stands after revisions. In a sale with instructions, they hold of each
+lot's bids in force.
 
 - Nobody is charged more than their maximum.
 - A lot is sold exactly when a maximum reaches both the reserve and the opening price. It's never
@@ -132,8 +146,13 @@ that stands after revisions. In a sale with instructions, they hold of each lot'
 - The highest maximum wins, and equal maximums go to the earliest bid.
 - The price is exactly the one described above, with the increment of the runner-up's band. The
   runner-up always has a different name from the winner.
+- Rounding takes a price to the first step at or above it, or to the winner's maximum if that's
+  less. It never lowers a price, takes it past the next step or moves one that's on a step, and a
+  table only rounds after `rounding_up()`.
+- From the same bids in force, rounding changes neither a lot's winner, its reason nor whether it's
+  sold. But it uses up more of a limit, which may change a later lot.
 - The reason in an `Outcome` is true, whether the lot is sold or not. So are the runner-up's maximum
-  and the increment that it gives.
+  and the increment that it gives, and what it says of rounding.
 - The order of a lot's bids changes neither the winner, the price nor the reason.
 - A table of increments is accepted exactly when it puts every price in one band.
 - A `BidBook` keeps every bid that it accepts, and settles each lot from that lot's own bids. It
@@ -166,7 +185,8 @@ For the limits and groups that a `BidBook` holds:
 An `Outcome` keeps the sale's secrets. It's proved to stay exactly the same if you change:
 
 - a winner's maximum that's above the price, to any other that covers the price;
-- a reserve that's below the price, to any other up to the price;
+- a reserve that's below the price before rounding, to any other up to that;
+- a reserve that was rounded up to the price, to any higher one that's still below the price;
 - the losers' names, number or bids, as long as the highest losing maximum is the same. In a tie,
   the same bidder also has to win in the same way, by time or by name;
 - an unsold lot's reserve or bids, as long as it stays unsold, and you don't change whether it has
@@ -192,7 +212,8 @@ An `Outcome` keeps the sale's secrets. It's proved to stay exactly the same if y
 - **The wording, and the command's output and exit codes.** The proofs stop at the `Outcome` and the
   `Statement`. Examples check that a refusal gives its line and quotes no limit. For generated
   sales, the command has to print what the library says. For pairs of sales that differ only in a
-  secret, it has to print the same, even in a refusal. Nothing covers how long it takes.
+  secret, it has to print the same, even in a refusal. Examples check that it rounds just when it's
+  given `--round-up`. Nothing covers how long it takes.
 
 The tests also compare whole outcomes, sales and statements with simple models, run the example sale
 and the example program on this page, and call the library from another project. They run a million
