@@ -137,8 +137,8 @@ one file. Each call of `statement` settles the whole sale.
 ### Proved
 
 These hold for all bids, terms and tables that the library can be given, with or without rounding. A
-maximum here is the one that stands after revisions. In a sale with instructions, they hold of each
-lot's bids in force.
+maximum here is the one that stands after revisions. In a sale with limits or groups, a bid that has
+lapsed doesn't count, and one that's cut has the cut amount as its maximum.
 
 - Nobody is charged more than their maximum.
 - A lot is sold exactly when a maximum reaches both the reserve and the opening price. It's never
@@ -161,20 +161,20 @@ lot's bids in force.
   names it finds alike.
 - A `BidBook` never has two lots whose names it finds alike, and that's its only reason to refuse a
   lot.
-- When a file is accepted, it adds exactly as many bands, lots, bids or limits as it has CSV rows
-  below its header that aren't blank. Each row that was decoded is there with its values unchanged,
-  in an either/or file too, and reading bids loses none of the earlier ones.
+- An accepted file adds one band, lot, bid or limit for each row below its header that isn't blank.
+  Reading bids loses none of the earlier ones.
+- In all five files, the values that are read from a row reach the sale unchanged.
 - No cell of an accepted bids, limits or either/or file holds a line break, even in the header.
   That's why each line is one row, though the proofs count CSV rows, and only the tests count lines.
-- No amount that's decoded from an accepted file has more than two digits after its point.
-- Settling a lot never panics or overflows, however large the amounts.
+- No amount that's read from an accepted file has more than two digits after its point.
+- `settle` never panics or overflows, however large the amounts.
 
 For the limits and groups that a `BidBook` holds:
 
 - Nobody's prices add up to more than their limit, and nobody buys two lots of one group.
-- A bid is cut or lapses exactly as described above. With no instructions, each lot's outcome is
-  just what `settle` gives.
-- The order in which bids, limits and groups were added changes no result.
+- Given the lots sold before it, a bid is cut or lapses exactly as described above. With no limits
+  or groups, each lot's outcome is just what `settle` gives.
+- With the lots in the same order, the order of the bids, limits and groups changes no result.
 - A limit, a group or a statement is only accepted for a name that has bid, and that the book finds
   like no other bidder's. A statement is refused for no other reason, and a limit only if it's the
   bidder's second. A group has at least two lots, and its bidder has bid on each.
@@ -182,7 +182,7 @@ For the limits and groups that a `BidBook` holds:
   price in the results, or else truly says whether the bid was cut or lapsed, and why. Its total is
   the exact sum of their prices in the results.
 
-An `Outcome` keeps the sale's secrets. It's proved to stay exactly the same if you change:
+A lot's `Outcome` keeps these secrets. It's proved to stay exactly the same if you change:
 
 - a winner's maximum that's above the price, to any other that covers the price;
 - a reserve that's below the price before rounding, to any other up to that;
@@ -192,8 +192,15 @@ An `Outcome` keeps the sale's secrets. It's proved to stay exactly the same if y
 - an unsold lot's reserve or bids, as long as it stays unsold, and you don't change whether it has
   bids or whether one reaches the opening price.
 
+A limit isn't one of those secrets. A bid that's cut to what's left of a limit can appear as the
+price or as the runner-up's maximum, so a reader of all the results may work the limit out.
+
 ### Only tested
 
+- **That lots are sold in the order they were listed.** With limits or groups, that order can decide
+  who wins.
+- **That reading a limits or either/or file leaves the rest of the sale as it was,** with the same
+  lots and bids, and with the limits still there after the groups are read.
 - **Which names look alike.** The tests cover the kinds that NOTES.md lists. Other lookalikes, such
   as `l` and `I` or a rare script's letters, count as different people or lots, and so do
   `Ann Lee` and `A. Lee`. `settle`, when it's called without a `BidBook`, compares names exactly.
@@ -204,9 +211,8 @@ An `Outcome` keeps the sale's secrets. It's proved to stay exactly the same if y
   notes have to be refused or change nothing. These go unnoticed: a file that's cut off between rows
   or inside its last cell, as when a reserve of `3000` becomes `30`; a slip that leaves another
   valid amount; and a damaged lot or band between two stray quotes, as described above.
-- **The rest of the either/or file's rules.** Refusing a repeated row or two groups that look alike
-  is tested by examples. That the file adds all of its rows and nothing else is tested by generated
-  sales, whose three files are shuffled.
+- **That the either/or file adds all of its rows and nothing else.** Generated sales test that, with
+  their rows shuffled. Examples test that a repeated row, or two groups that look alike, are refused.
 - **That a statement names no other bidder.** In generated sales, it has to stay the same when all
   the others are renamed.
 - **The wording, and the command's output and exit codes.** The proofs stop at the `Outcome` and the
