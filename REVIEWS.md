@@ -46,3 +46,66 @@ is 10, lot 1 opens at 50, and Ann bids 1000 against Bob's 183. None gives a warn
    statements took 7 seconds in the library, so all 5,000 bidders' would take over a minute.
 9. **The library doesn't check a name that it's handed.** `explain` prints a line break in a bidder's
    name, which can forge a line of results. The file readers refuse such a name.
+
+## 2027-01-06, at 943a1bf (a second look at the same code)
+
+**One small bug: a good file is refused.** No winner or price was found that breaks the rules.
+
+### The bug
+
+**A heading that wraps onto a year is taken for a hidden row.** The increments file has the row
+`0,10`, Ann bids 1000 against Bob's 183, and this is the lots file:
+
+    lot,opening,reserve,"Estimate
+    2027",seller,description
+    1,50,,300,Cy,Jar
+
+- **The right answer** is `Lot 1: sold to Ann for 193.00 (…)`, as it is when the heading is on one
+  line. README.md lets a quoted cell run over several lines, unless one has a number with "enough
+  commas around it to be the `opening`". Here `opening` is the second column, and `2027` has no comma
+  before it. The same cell in the same column is accepted below the header.
+- **The program** exits with 1 and settles nothing: `a quoted cell seems to hold other rows, on line
+  1`. It does the same to an increments file whose third heading of four is `Revised` over `2027`.
+
+### What was tried
+
+- 3,732 lots and increments files with a pair of quotes at the edges of cells, in every order of
+  columns. None hid a row or changed a result.
+- 2,000 sales with one bad row in one of the five files, among blank rows, cells of several lines,
+  mixed line endings and byte-order marks. Each refusal gave the right line and quoted no secret.
+- What spreadsheets and databases export: `NULL`, `#N/A`, `1.50E+03`, times with no zone, `sep=,`, a
+  row of totals and a million blank rows. Also half-hour zones, the years 1 and 9999, names in other
+  scripts, names that look like options, and the results fed back in as bids.
+- 16,384 columns, a description of a million lines, one group of 300,000 lots, and as many lots in a
+  chain of overlapping groups. None took more than 2 seconds.
+- The library from another project: going on after a refused call or file, reading a file twice, a
+  group split between two files, an earlier copy of a book, and 5,000 small files of bids.
+
+### More gaps, for the owner to decide
+
+Each was seen, and follows from a rule in README.md or NOTES.md. The sale is the one in the first
+list, and there's no warning unless it says so.
+
+10. **A client number can pass for an amount.** README.md advises client numbers, but then a row with
+    `bidder` and `maximum` swapped is accepted, which a name would prevent. Client 1017 bids 300, and
+    1042's bid of 250 is written `1,250,1042,…`: the lot is `sold to 250 for 310.00`. The swapped
+    limits row `400,1017` is refused, but the refusal quotes the limit: `"400" has no bid`.
+11. **Two people under one name are taken for a revision.** One `J Smith` bids 1000, another later
+    bids 100, and Bob wins for 110.00. The same happens if a spreadsheet has turned two long client
+    numbers into `1.23457E+11`, or two failed lookups into `#N/A`.
+12. **A ditto mark is accepted as a bidder,** when it's quoted as a spreadsheet saves it, `""""`. Ann
+    bids 500, and raises it to 1000 under a ditto mark: the lot is `sold to " for 510.00`. A bid on
+    another lot that's written that way escapes her limit.
+13. **Names that differ only by keyboard bid against each other.** Bids of 500 and 1000 sell for
+    510.00 under `Ștefan` and `Ştefan` (U+0218, U+015E), `Đức` and `Ðức` (U+0110, U+00D0), or one name
+    with the Arabic and the Persian yeh (U+064A, U+06CC). Unlike gap 2, a clerk can hardly see these.
+14. **An extra column is ignored even when it's plainly meant.** With a `limit` column in the bids
+    file that gives Ann 100, she's charged 193.00. With an empty `reserve`, and 3000 under a second
+    `Reserve` that ends in a no-break space, the lot sells for 193.00. A plain space there is refused.
+15. **Bands copied from "0 to 100, 101 and up" round to odd prices.** With `0,5` and `101,10`, and Bob
+    at 180, `--round-up` moves 190.00 to 191.00. That's the ticket's rule for steps, but not its aim.
+16. **A name with an invisible direction mark stops the sale,** as a pasted Hebrew name that ends in
+    U+200F does. It's refused as holding control characters, with its line, but the clerk sees none.
+17. **Going on after a refused file is slow in the library.** A refusal doesn't give the book back, so
+    a caller who keeps it copies it for each file, which the compiler warns of. 5,000 files of ten
+    bids took 11 seconds that way, and 0.06 otherwise.
