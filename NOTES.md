@@ -2,12 +2,7 @@
 
 ## Open questions about the spec
 
-- **What should rounding do when the next step is above the winner's maximum?** The rounding ticket
-  says that a price between steps goes up to the higher one, but rules 1 and 13 forbid that here, and
-  they come first. So the price stops at the maximum, or at what's left of the limit, as it does when
-  a maximum is short of an increment. With steps of 10, a maximum of 195 against 183 pays 195.00,
-  `rounded up to their maximum`. The other choice is to leave it at 193.00, but that's off the steps
-  too, and would hint at a maximum that isn't the price.
+None.
 
 ## Rules that must always hold
 
@@ -57,6 +52,8 @@ and one that's cut has the cut amount as its maximum.
   explanation says so.
 - The increment is from the band that holds the runner-up's maximum, even if the step crosses into
   the next band.
+- Where the next step is above the winner's maximum, or what's left of their limit, rounding stops
+  there. With steps of 10, a maximum of 195 against 183 pays 195.00, `rounded up to their maximum`.
 - A price that's already the winner's maximum, as in a tie, isn't rounded even if it's between steps.
 - `raised to the reserve, rounded up` shows that the reserve is less than a step below the price.
   Neither the words nor the `Outcome` give the price before rounding, since that's the reserve.
