@@ -619,3 +619,40 @@ test "a file that's called --round-up isn't a second use of the option" with sce
       == run_command(arguments)
   })
 }
+
+// Writes a sale whose one lot opens at 50. A bid is a name and a maximum, as in "Ann,300", and the
+// first is placed an hour before the others.
+fn write_one_lot(offers: [Str]) {
+  var rows = "lot,bidder,maximum,placed\n"
+  for index, offer in offers {
+    rows.add("1,{offer},2027-01-05T{if index == 0 { "09" } else { "10" }}:00:00Z\n")
+  }
+
+  write_file("bids.csv", rows)
+  write_rows("lots.csv", "lot,opening,reserve", "1,50,")
+}
+
+fn sold_over(runner_up: Int, winner: Str) -> CommandResult {
+  reason = "one increment of 10.00 above the runner-up's {runner_up}.00"
+  printed(["Lot 1: sold to {winner} for {runner_up + 10}.00 ({reason})"])
+}
+
+test "a ditto mark can't bid against the person that it stands for" with scenarios {
+  with_tool(() => {
+    write_one_lot(["Ann,500", "{each(`""""`, "\u{3003}", "-")},1000"])
+    expect run_command(arguments)
+      == refused("bids.csv: bidder: must have a letter or a digit, on line 3")
+
+    write_one_lot(["Ann,500", "李,1000"])
+    expect run_command(arguments) == sold_over(500, "李")
+  })
+}
+
+test "ditto marks can't split a group in two" with scenarios {
+  with_tool(() => {
+    write_sale([], ["1,Ann,100", "2,Ann,100", "3,Ann,100", "4,Ann,100"])
+    write_rows("lots.csv", "lot,opening,reserve", "1,50, 2,50, 3,50, 4,50,")
+    expect run_with(either(`Ann,g,1 Ann,g,2 Ann,"""",3 Ann,"""",4`))
+      == refused("either.csv: group: must have a letter or a digit, on line 4")
+  })
+}
