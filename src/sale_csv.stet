@@ -2,6 +2,7 @@
 // a lot to the wrong person.
 import csv
 import time { Timestamp }
+import unicode
 import ./auction { Terms }
 import ./bid_book { BidBook }
 import ./bids { Bid }
@@ -84,6 +85,14 @@ spec fn fits_two_places(reader: csv.Reader, column: Str) -> Bool {
   opaque
 
   reader.get(column) is some(cell) and not has_third_place(cell)
+}
+
+// The name has a character that Unicode counts as a letter or a number.
+spec fn is_spelled_out(name: Str) -> Bool {
+  name.chars.any(c => {
+    unicode.category(c) is :uppercase_letter | :lowercase_letter | :titlecase_letter
+      | :modifier_letter | :other_letter | :decimal_number | :letter_number | :other_number
+  })
 }
 
 // The columns are from and increment.
@@ -171,6 +180,9 @@ pub fn read_bids(text: Str, take book: BidBook) -> BidBook fails Invalid {
     every csv.Reader.decode<BidRow>(source) returned _ { fits_two_places(source, "maximum") }
   }
 
+  // Every bidder's name has a letter or a digit.
+  claim every csv.Reader.decode<BidRow> returned row { is_spelled_out(row.bidder) }
+
   span = Span.one_line("a bid")
   var reader = read_header<BidRow>(text, span)
   while next_row<BidRow>(edit reader, span, ["maximum"]) is some(row) {
@@ -203,6 +215,9 @@ pub fn read_limits(text: Str, take book: BidBook) -> BidBook fails Invalid {
     every csv.Reader.decode<LimitRow>(source) returned _ { fits_two_places(source, "limit") }
   }
 
+  // Every bidder's name has a letter or a digit.
+  claim every csv.Reader.decode<LimitRow> returned row { is_spelled_out(row.bidder) }
+
   span = Span.one_line("a limit")
   var reader = read_header<LimitRow>(text, span)
   while next_row<LimitRow>(edit reader, span, ["limit"]) is some(row) {
@@ -227,6 +242,11 @@ pub fn read_either(text: Str, take book: BidBook) -> BidBook fails Invalid {
   }
 
   claim if succeeds { all_rows(text).all(is_one_line) }
+
+  // Every bidder's and group's name has a letter or a digit.
+  claim every csv.Reader.decode<EitherRow> returned row {
+    is_spelled_out(row.bidder) and is_spelled_out(row.group)
+  }
 
   span = Span.one_line("an either/or row")
   var groups = Map<(Text, Text), GroupRows>(), reader = read_header<EitherRow>(text, span)

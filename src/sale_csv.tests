@@ -107,6 +107,73 @@ test "a name can't be blank or forge a line of the results" {
     == if name.has('\n') { "{not_on_one_line}, on line 2" } else { "bidder: {reason}" }
 }
 
+// Ann has bid on both lots.
+fn anns_book() -> BidBook {
+  read_bids("{header}1,Ann,300,{noon}\n2,Ann,300,{noon}", read_lots(lots))
+}
+
+fn limits_refusal(text: Str) -> Text {
+  refusal(() => { _ = read_limits(text, anns_book()) })
+}
+
+fn either_refusal(text: Str) -> Text {
+  refusal(() => { _ = read_either(text, anns_book()) })
+}
+
+fn in_quotes(text: Str) -> Text { "\"{text.replace("\"", "\"\"")}\"" }
+
+// Expects each file that names bidders to refuse this one, on its line and for this reason.
+fn expect_bidder_refused(name: Str, reason: Str) {
+  (cell, message) = (in_quotes(name), "bidder: {reason}, on line 2")
+  expect bids_refusal("{header}1,{cell},150,{noon}") == message
+  expect limits_refusal("bidder,limit\n{cell},150") == message
+  expect either_refusal("bidder,group,lot\n{cell},a,1\n{cell},a,2") == message
+}
+
+fn expect_bidder_accepted(name: Str) {
+  cell = in_quotes(name)
+  book = read_bids("{header}1,{cell},150,{noon}\n2,{cell},150,{noon}", read_lots(lots))
+  limited = read_limits("bidder,limit\n{cell},150", book)
+  expect read_either("bidder,group,lot\n{cell},a,1\n{cell},a,2", limited) succeeds
+}
+
+fn group_refusal(name: Str) -> Text {
+  either_refusal("bidder,group,lot\nAnn,{in_quotes(name)},1\nAnn,{in_quotes(name)},2")
+}
+
+// Ditto marks, dashes and other signs. Unicode counts those on the last line as letters.
+const signs = "\"',.-?*=#/^~_\u{201d}\u{2033}\u{3003}\u{bb}\u{2014}\u{2026}\u{2191}\u{a3}\u{1f446}"
+  + "\u{2b9}\u{2ba}\u{2bc}\u{2ee}\u{a78c}"
+
+// Letters and numerals of many scripts.
+const letters_and_digits = "aZ7\u{eb}\u{416}\u{3a9}\u{5d0}\u{639}\u{915}\u{674e}\u{3042}\u{ae40}"
+  + "\u{667}\u{96d}\u{ff17}\u{3007}\u{136f}\u{2163}\u{2460}\u{20000}"
+
+test "a bidder's or a group's name needs a letter or a digit, and a lot's doesn't" (
+  picks: List<u8>,
+) {
+  marks = signs.char_list()
+  others = picks.first_items(4).map(pick => "{marks[pick % marks.size]}").join("")
+  gap = each("", " ", "\u{301}", "\u{3164}")  // The last is a letter that can't be seen.
+  for sign in marks {
+    name = "{sign}{gap}{others}"
+    expect_bidder_refused(name, "must have a letter or a digit")
+    expect group_refusal(name) == "group: must have a letter or a digit, on line 2"
+    expect lots_refusal("lot,opening,reserve\n{in_quotes(name)},100,") == "accepted"
+  }
+
+  for c in letters_and_digits.chars {
+    expect_bidder_accepted("{others}{c}{others}")
+    expect group_refusal("{others}{c}{others}") == "accepted"
+  }
+}
+
+test "a lot with no letter or digit can be bid on, and be in a group" {
+  listed = read_lots("lot,opening,reserve\n*,100,\n**,100,")
+  book = read_bids("{header}*,Ann,150,{noon}\n**,Ann,150,{noon}", listed)
+  expect read_either("bidder,group,lot\nAnn,a,*\nAnn,a,**", book) succeeds
+}
+
 test "two spellings of one name can't bid against each other" {
   other = each("zoë", "Zoe\u{308}", "Zoë\u{a0}")
   expect bids_refusal("{header}1,Zoë,150,{noon}\n1,{other},200,{noon}")
