@@ -42,6 +42,7 @@ and one that's cut has the cut amount as its maximum.
     the winner's maximum if that's less. Rounding never lowers a price, never takes it past the next
     step, and never moves one that's on a step. It's the rounded price that uses up a limit, and
     that a statement gives.
+18. Every bidder's or group's name that's accepted from a file has a letter or a digit.
 
 ## Other rules that a user would notice
 
@@ -68,7 +69,9 @@ and one that's cut has the cut amount as its maximum.
 - A refusal may name a lot or a bidder, but doesn't quote a maximum, a reserve or a limit.
 - Lots and bidders are matched by their exact text. The CSV reader trims the spaces around a cell,
   and refuses a name that holds control characters, or has nothing visible in it.
-- A `BidBook`, and so the command, refuses two bidders on one lot whose names look the same, since
+- In a name, any numeral counts as a digit, such as `Ⅳ` or `①`. A character that's invisible, or looks
+  like a quotation mark, as `ʺ` (U+02BA) does, doesn't count as a letter even if Unicode says it's one.
+ bidders on one lot whose names look the same, since
   they may be one person. Such names differ only in case, in the kind or number of spaces, in
   invisible characters, in how an accent is encoded, in the style of a letter, an apostrophe, a
   quotation mark or a dash, or in a common Cyrillic or Greek twin of a Latin letter. The Turkish `ı`

@@ -57,6 +57,9 @@ The name is a bidder's only identity, so someone who's written in two ways, such
 `A. Lee`, bids against themselves. It's safest to put a client number in `bidder`, always written
 one way, since `007` and `7` are two people too.
 
+In a file, a bidder's or a group's name needs a letter or a digit, in any script, so a ditto mark or
+a dash is refused. A lot's name needn't have one.
+
 So that a slip can't free someone from an instruction, these are refused:
 
 - a name in the limits or either/or file that has no bid under exactly that spelling, or that looks
@@ -167,6 +170,8 @@ lapsed doesn't count, and one that's cut has the cut amount as its maximum.
 - No cell of an accepted bids, limits or either/or file holds a line break, even in the header.
   That's why each line is one row, though the proofs count CSV rows, and only the tests count lines.
 - No amount that's read from an accepted file has more than two digits after its point.
+- Every bidder's or group's name that's read from an accepted file has a character that Unicode
+  counts as a letter or a number.
 - `settle` never panics or overflows, however large the amounts.
 
 For the limits and groups that a `BidBook` holds:

@@ -44,6 +44,23 @@ fn visible(name: Str) -> Text {
 
 pub fn is_blank(name: Str) -> Bool { name.chars.all(c => is_gap(c) or is_invisible(c)) }
 
+// They may be of any script. Every numeral counts as a digit, since not all scripts count in tens.
+pub fn has_letter_or_digit(name: Str) -> Bool { name.chars.any(c => is_letter_or_digit(c)) }
+
+fn is_letter_or_digit(c: Char) -> Bool {
+  // Unicode counts these as letters, but they look like quotation marks, or like nothing.
+  if c is '\u{2b9}'..='\u{2bd}' | '\u{2ee}' | '\u{a78b}' | '\u{a78c}' or is_invisible(c) {
+    return false
+  }
+
+  match unicode.category(c) {
+    :uppercase_letter | :lowercase_letter | :titlecase_letter | :modifier_letter | :other_letter =>
+      true
+    :decimal_number | :letter_number | :other_number => true
+    else => false
+  }
+}
+
 // The empty Braille pattern isn't whitespace to Unicode, but it looks like a space.
 fn is_gap(c: Char) -> Bool { c.is_space() or c == '\u{2800}' }
 

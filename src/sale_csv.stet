@@ -28,11 +28,14 @@ type Span = one_line(row_name: Str) | many_lines
 // Names are printed in the results, where a line break could forge another lot's result.
 type Name = Text where is_printable(it), "can't be blank or hold control characters"
 
+// A sign such as a ditto mark stands for another row's bidder or group, and isn't a new one.
+type SpelledName = Name where names.has_letter_or_digit(it), "must have a letter or a digit"
+
 data BandRow { from: Money, increment: PositiveMoney }
 data LotRow { lot: Name, opening: Money, reserve: Money? }
-data BidRow { lot: Name, bidder: Name, maximum: PositiveMoney, placed: Timestamp }
-data LimitRow { bidder: Name, limit: Money }
-data EitherRow { bidder: Name, group: Name, lot: Name }
+data BidRow { lot: Name, bidder: SpelledName, maximum: PositiveMoney, placed: Timestamp }
+data LimitRow { bidder: SpelledName, limit: Money }
+data EitherRow { bidder: SpelledName, group: SpelledName, lot: Name }
 
 BandRow is csv.Csv
 LotRow is csv.Csv
