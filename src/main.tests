@@ -656,3 +656,15 @@ test "ditto marks can't split a group in two" with scenarios {
       == refused("either.csv: group: must have a letter or a digit, on line 4")
   })
 }
+
+test "two clients can't be merged under what a spreadsheet made of their numbers" with scenarios {
+  name = each("1.23457E+11", "1e+11", `"1,23457E+11"`, "#N/A", "#ref!")
+  reason = "can't be a spreadsheet's shortened number or error code"
+  with_tool(() => {
+    write_one_lot(["{name},1000", "{name},100", "Bob,183"])
+    expect run_command(arguments) == refused("bids.csv: bidder: {reason}, on line 2")
+
+    write_one_lot(["#1017,1000", "12E4,183"])
+    expect run_command(arguments) == sold_over(183, "#1017")
+  })
+}
