@@ -174,6 +174,48 @@ test "a lot with no letter or digit can be bid on, and be in a group" {
   expect read_either("bidder,group,lot\nAnn,a,*\nAnn,a,**", book) succeeds
 }
 
+// Only a bidder's name is held to this.
+fn expect_taken_for_rewritten(name: Str) {
+  expect_bidder_refused(name, "can't be a spreadsheet's shortened number or error code")
+  expect group_refusal(name) == "accepted"
+  expect lots_refusal("lot,opening,reserve\n{in_quotes(name)},100,") == "accepted"
+}
+
+test "a bidder is taken for a shortened number exactly when every part of the name fits one" {
+  (wholes, fractions) = (["1", "012"], ["", ".5", ".23457", ",23457"])
+  (markers, powers) = (["E+", "e+"], ["5", "011"])
+  for whole in wholes[..] + ["", "C1", "-1"] {
+    for fraction in fractions[..] + [".", ",", ".2.3", ",2.3", ".2 "] {
+      for marker in markers[..] + ["E", "E-", "F+", "E++"] {
+        for power in powers[..] + ["", "11A", "1.5", "1E+1"] {
+          name = "{whole}{fraction}{marker}{power}"
+          if wholes.has(whole)
+              and fractions.has(fraction)
+              and markers.has(marker)
+              and powers.has(power) {
+            expect_taken_for_rewritten(name)
+            expect_taken_for_rewritten(" {name}\t")
+          } else {
+            expect_bidder_accepted(name)
+          }
+        }
+      }
+    }
+  }
+}
+
+test "a bidder is taken for an error code only if that's the whole name" {
+  code = each("#N/A", "#REF!", "#VALUE!", "#NAME?", "#NUM!", "#DIV/0!", "#NULL!")
+  for at in 0..=code.size {
+    expect_taken_for_rewritten("{code[..at]}{code[at..].lower_ascii()}")
+  }
+
+  expect_taken_for_rewritten(" {code}\t")
+  expect_bidder_accepted(
+    each("{code[1..]}", "{code[..code.size - 1]}", "{code} 2", "Ann {code}", "#SPILL!")
+  )
+}
+
 test "two spellings of one name can't bid against each other" {
   other = each("zoë", "Zoe\u{308}", "Zoë\u{a0}")
   expect bids_refusal("{header}1,Zoë,150,{noon}\n1,{other},200,{noon}")
