@@ -94,7 +94,7 @@ and one that's cut has the cut amount as its maximum.
 - A statement's total is exact even if it's above the largest amount.
 - The name after `--statement` isn't trimmed, so one with a space at its end is refused.
 - A name that has no bid, but looks like one that has, is refused as a lookalike, naming both.
-- A group's name follows the rules for a bidder's: it can't be blank or hold control characters.
+- A group's name can't be blank or hold control characters. Like a lot's, it may be `#N/A` or `1E+11`.
 - A group with only one lot, or whose name looks like an earlier group's, is refused on the line of
   its first row. That's checked last, so a fault in any single row is reported first.
 - Once a bidder has a limit or a group, a `BidBook` refuses a later bid, on any lot, under a name

@@ -54,11 +54,18 @@ only spaces. Line numbers in refusals still count it.
 | Either/or | `bidder`, `group`, `lot` | Optional, by `--either FILE`. Group names are each bidder's own, and a lot may be in several of their groups. |
 
 The name is a bidder's only identity, so someone who's written in two ways, such as `Ann Lee` and
-`A. Lee`, bids against themselves. It's safest to put a client number in `bidder`, always written
-one way, since `007` and `7` are two people too.
+`A. Lee`, bids against themselves. And two people under one name are taken for one, so the later bid
+on a lot replaces the other's. It's safest to put a client number in `bidder`, always written one
+way. Use numbers that begin with a letter, such as `C1017`, which spreadsheets leave alone and which
+can't pass for an amount.
 
 In a file, a bidder's or a group's name needs a letter or a digit, in any script, so a ditto mark or
-a dash is refused. A lot's name needn't have one.
+a dash is refused. A lot's name needn't have one. Since a spreadsheet can turn two clients' numbers
+into the same text, a bidder's name is also refused if the whole of it, in either case, is:
+
+- digits, with or without a decimal point or comma and more digits, then `E+` and digits, as in
+  `1.23457E+11`;
+- `#N/A`, `#REF!`, `#VALUE!`, `#NAME?`, `#NUM!`, `#DIV/0!` or `#NULL!`.
 
 So that a slip can't free someone from an instruction, these are refused:
 
@@ -209,6 +216,8 @@ price or as the runner-up's maximum, so a reader of all the results may work the
 - **Which names look alike.** The tests cover the kinds that NOTES.md lists. Other lookalikes, such
   as `l` and `I` or a rare script's letters, count as different people or lots, and so do
   `Ann Lee` and `A. Lee`. `settle`, when it's called without a `BidBook`, compares names exactly.
+- **Which names are taken for a spreadsheet's shortened number or error code,** and that a name with a
+  letter or a digit is otherwise accepted.
 - **Turning a row's cells into names, amounts and times, and accepting a valid file.** Generated
   sales are written in many layouts, and have to read back exactly.
 - **Noticing a damaged file.** Sample files with a slip at each place, or any pair of stray quotes,
@@ -233,4 +242,5 @@ bids through the built command, with a limit and a group for each of 100,000 bid
 ### Checked as it runs
 
 Amounts are tested against their ranges when they're made, and a name from a file is tested for
-being blank or holding control characters. A name that's passed straight to the library isn't.
+being blank or holding control characters, and against the rules above for a bidder's or a group's.
+A name that's passed straight to the library isn't.

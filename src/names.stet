@@ -1,4 +1,5 @@
-// Finds names that a reader could take for the same person's, or the same lot's.
+// Finds names that a reader could take for the same person's, or the same lot's, and those that
+// name nobody.
 import unicode
 
 // Turkish pairs i with İ and ı with I, and other languages pair i with I. So all four look alike.
@@ -59,6 +60,25 @@ fn is_letter_or_digit(c: Char) -> Bool {
     :decimal_number | :letter_number | :other_number => true
     else => false
   }
+}
+
+const error_codes: List<Str> = ["#N/A", "#REF!", "#VALUE!", "#NAME?", "#NUM!", "#DIV/0!", "#NULL!"]
+
+// The name is what a spreadsheet writes in place of a long number or a failed lookup.
+pub fn is_rewritten(name: Str) -> Bool {
+  is_shortened_number(name) or error_codes.any(code => name.equals_no_case_ascii(code))
+}
+
+// These are like 1E+11, 1.23457E+11 and 1,23457e+11.
+fn is_shortened_number(name: Str) -> Bool {
+  (start, some(power)) = name.cut('+') else return false
+  number = start.strip_suffix("E") else start.strip_suffix("e") else return false
+  (whole, fraction) = if number.has(',') { number.cut(',') } else { number.cut('.') }
+  is_digits(whole) and is_digits(power) and (fraction is not some(digits) or is_digits(digits))
+}
+
+fn is_digits(text: Str) -> Bool {
+  not text.is_empty() and text.bytes.all(byte => byte.is_digit())
 }
 
 // The empty Braille pattern isn't whitespace to Unicode, but it looks like a space.

@@ -31,11 +31,15 @@ type Name = Text where is_printable(it), "can't be blank or hold control charact
 // A sign such as a ditto mark stands for another row's bidder or group, and isn't a new one.
 type SpelledName = Name where names.has_letter_or_digit(it), "must have a letter or a digit"
 
+// Two clients whose numbers a spreadsheet has turned into the same text would be taken for one.
+type Bidder = SpelledName
+  where not names.is_rewritten(it), "can't be a spreadsheet's shortened number or error code"
+
 data BandRow { from: Money, increment: PositiveMoney }
 data LotRow { lot: Name, opening: Money, reserve: Money? }
-data BidRow { lot: Name, bidder: SpelledName, maximum: PositiveMoney, placed: Timestamp }
-data LimitRow { bidder: SpelledName, limit: Money }
-data EitherRow { bidder: SpelledName, group: SpelledName, lot: Name }
+data BidRow { lot: Name, bidder: Bidder, maximum: PositiveMoney, placed: Timestamp }
+data LimitRow { bidder: Bidder, limit: Money }
+data EitherRow { bidder: Bidder, group: SpelledName, lot: Name }
 
 BandRow is csv.Csv
 LotRow is csv.Csv
