@@ -668,3 +668,27 @@ test "two clients can't be merged under what a spreadsheet made of their numbers
     expect run_command(arguments) == sold_over(183, "#1017")
   })
 }
+
+test "nobody bids against themselves from a second keyboard" with scenarios {
+  (comma, cedilla) = ("\u{218}tefan", "\u{15e}tefan")
+  with_tool(() => {
+    write_one_lot(["{comma},500", "{cedilla},1000"])
+    expect run_command(arguments) == refused(
+      "bids.csv: \"{cedilla}\" looks like \"{comma}\", who also bid on this lot, on line 3"
+    )
+
+    write_one_lot(["{comma},500", "Stefan,1000"])
+    expect run_command(arguments) == sold_over(500, "Stefan")
+  })
+}
+
+test "nobody escapes their limit from a second keyboard" with scenarios {
+  (stroke, eth) = ("\u{110}ức", "\u{d0}ức")
+  with_tool(() => {
+    write_sale([], ["1,{stroke},100", "2,{eth},100"])
+    write_rows("lots.csv", "lot,opening,reserve", "1,50, 2,50,")
+    expect run_with(limits("{stroke},50")) == refused(
+      "limits.csv: \"{stroke}\" looks like \"{eth}\", who has bid in this sale, on line 2"
+    )
+  })
+}
