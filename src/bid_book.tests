@@ -1,3 +1,4 @@
+import unicode
 import ./auction { Sale }
 import ./explain { explain }
 import ./helpers { bid }
@@ -174,4 +175,47 @@ test "a bidder can't get around a group under a name that looks like theirs" {
   var book = book_of([("1", bid("Ann", 300, 1)), ("2", bid("Ann", 300, 1))])
   book.add_group("Ann", "a", lots("1 2"))
   expect book.add_bid("3", bid("ann", 300, 1)) fails :lookalike_of_instructed("ann", "Ann")
+}
+
+// A piece of a name, as each of two keyboards types it.
+table Keystroke | first: Str | second: Str {
+  hooked_s      | "\u{218}"  | "\u{15e}"
+  hooked_t      | "\u{21a}"  | "\u{162}"
+  barred_d      | "\u{110}"  | "\u{d0}"
+  yeh           | "\u{64a}"  | "\u{6cc}"
+  kaf           | "\u{643}"  | "\u{6a9}"
+  letter        | "S"        | "S"
+  space         | " "        | " "
+  dot_below     | "\u{323}"  | "\u{323}"
+  hamza         | "\u{654}"  | "\u{654}"
+}
+
+test "names that differ only by keyboard are refused wherever lookalikes are" (
+  strokes: List<(Keystroke, Bool)>,
+) {
+  var name = "A", retyped = "A"
+  for (stroke, is_swapped) in strokes {
+    name.add(if is_swapped { stroke.second } else { stroke.first })
+    retyped.add(if is_swapped { stroke.first } else { stroke.second })
+  }
+
+  cased = each(retyped, unicode.lower(retyped))
+  other = each(unicode.nfc(cased), unicode.nfd(cased))
+  if other == name { return }
+
+  var book = book_of([("1", bid(name, 500, 1)), ("2", bid(name, 500, 1))])
+  expect book.add_bid("1", bid(other, 1000, 2)) fails :lookalike_bidder(_, _)
+
+  var split = copy book
+  split.add_bid("3", bid(other, 1000, 2))
+  expect split.add_limit(name, 50) fails :ambiguous_bidder(_, _)
+  expect split.add_group(name, "a", lots("1 2")) fails :ambiguous_bidder(_, _)
+  expect split.statement(name, tens()) fails :ambiguous_bidder(_, _)
+
+  book.add_group(name, name, lots("1 2"))
+  expect book.add_group(name, other, lots("1 2")) fails :lookalike_group(_, _, _)
+  expect book.add_bid("3", bid(other, 1000, 2)) fails :lookalike_of_instructed(_, _)
+
+  book.add_lot(name, Terms { opening: 100 })
+  expect book.add_lot(other, Terms { opening: 100 }) fails :lookalike_lot(_, _)
 }

@@ -65,6 +65,37 @@ test "Cyrillic and Greek letters are matched with the Latin ones that they look 
   expect look_alike("Zoë", "Zo\u{451}")
 }
 
+test "a comma below an s or a t looks like a cedilla, whatever other accent the letter has" {
+  letter = each("s", "T", "\u{405}")
+  for accent in chars_with("Mn") + chars_with("Mc") {
+    expect look_alike("{letter}\u{326}{accent}", "{letter}\u{327}{accent}")
+    expect look_alike("{letter}{accent}\u{326}", "{letter}{accent}\u{327}")
+  }
+}
+
+test "letters that are only near to a keyboard's twins stay apart" {
+  names = [
+    "st",
+    "\u{219}t",
+    "s\u{21b}",
+    "\u{219}\u{21b}",
+    "\u{219}\u{301}t",
+    "\u{219}t\u{301}",
+    "\u{1e63}t",
+    "c\u{326}",
+    "c\u{327}",
+    "sc\u{326}",
+    "sc\u{327}",
+    "d",
+    "\u{111}",
+    "\u{64a}",
+    "\u{649}",
+    "\u{643}",
+    "\u{6af}",
+  ]
+  expect Set.of(names.map(name => appearance(name))).size == names.size
+}
+
 test "names that a reader can tell apart stay apart" {
   names = [
     "Zoe", "Zoë", "Zoé", "Zoė", "Ali", "Alí", "Li An", "Lian", "Li-An", "1 23", "12 3", "Иван",
