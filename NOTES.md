@@ -43,6 +43,10 @@ and one that's cut has the cut amount as its maximum.
     step, and never moves one that's on a step. It's the rounded price that uses up a limit, and
     that a statement gives.
 18. Every bidder's or group's name that's accepted from a file has a letter or a digit.
+19. Names that differ only by these pairs, in either case, never bid against each other in a sale:
+    - `Ș` and `Ş` (U+0218, U+015E), and `Ț` and `Ţ` (U+021A, U+0162), however the accent is encoded;
+    - `Đ` and `Ð` (U+0110, U+00D0);
+    - the Arabic and Persian yeh (U+064A, U+06CC), and kaf (U+0643, U+06A9).
 
 ## Other rules that a user would notice
 
@@ -74,9 +78,10 @@ and one that's cut has the cut amount as its maximum.
  bidders on one lot whose names look the same, since
   they may be one person. Such names differ only in case, in the kind or number of spaces, in
   invisible characters, in how an accent is encoded, in the style of a letter, an apostrophe, a
-  quotation mark or a dash, or in a common Cyrillic or Greek twin of a Latin letter. The Turkish `ı`
-  and `İ` count as `i`, since `SILA` could be `Sıla` or `Sila`. `Zoe` and `Zoë` are two people, and
-  so are `Li An` and `Lian`. `settle` by itself takes each name as it's given.
+  quotation mark or a dash, in a common Cyrillic or Greek twin of a Latin letter, or by rule 19's
+  pairs. The Turkish `ı` and `İ` count as `i`, since `SILA` could be `Sıla` or `Sila`. `Zoe` and
+  `Zoë` are two people, and so are `Stefan` and `Ștefan`, and `Li An` and `Lian`. `settle` by itself
+  takes each name as it's given.
 - A lot whose name looks like a listed one's, in those same ways, is refused, and the refusal names
   both. A bid still has to give its lot's name exactly, so one on `12a` isn't for `12A`.
 - A bid on an unlisted lot, a lot that's listed twice and a band that's listed twice are refused.

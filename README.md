@@ -213,9 +213,10 @@ price or as the runner-up's maximum, so a reader of all the results may work the
   who wins.
 - **That reading a limits or either/or file leaves the rest of the sale as it was,** with the same
   lots and bids, and with the limits still there after the groups are read.
-- **Which names look alike.** The tests cover the kinds that NOTES.md lists. Other lookalikes, such
-  as `l` and `I` or a rare script's letters, count as different people or lots, and so do
-  `Ann Lee` and `A. Lee`. `settle`, when it's called without a `BidBook`, compares names exactly.
+- **Which names look alike.** The tests cover the kinds that NOTES.md lists, which include `Ș` and
+  `Ş` and a few other pairs that differ by keyboard. Other lookalikes, such as `l` and `I` or a rare
+  script's letters, go unnoticed. They count as different people or lots, and so do `Ann Lee` and
+  `A. Lee`. `settle`, when it's called without a `BidBook`, compares names exactly.
 - **Which names are taken for a spreadsheet's shortened number or error code,** and that a name with a
   letter or a digit is otherwise accepted.
 - **Turning a row's cells into names, amounts and times, and accepting a valid file.** Generated

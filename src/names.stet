@@ -5,6 +5,9 @@ import unicode
 // Turkish pairs i with İ and ı with I, and other languages pair i with I. So all four look alike.
 const dot_above: Char = '\u{307}'
 
+const comma_below: Char = '\u{326}'
+const cedilla: Char = '\u{327}'
+
 // Returns the same key for names that differ only in case, spacing, invisible characters or the
 // form of a character. Accents and word breaks still count.
 pub fn appearance(name: Str) -> Text {
@@ -20,12 +23,33 @@ pub fn appearance(name: Str) -> Text {
       is_after_space = true
     } else if not (c == dot_above and key.ends_with("i")) {
       if is_after_space and not key.is_empty() { key.push(' ') }
-      key.push_char(plain_mark(c) else latin_twin(c))
+      key.push_char(plain_mark(c) else keyboard_twin(c) else latin_twin(c))
       is_after_space = false
     }
   }
 
-  key
+  if key.chars.any(c => is_hook(c)) { with_commas_below(key) } else { key }
+}
+
+fn is_hook(c: Char) -> Bool { c == comma_below or c == cedilla }
+
+// Some Romanian keyboards put a comma below s and t, and others a cedilla. This makes either one a
+// comma, and puts it before the letter's other accents, since NFKD sorts the two differently.
+fn with_commas_below(key: Str) -> Text {
+  var text = "", accents = "", is_on_s_or_t = false
+  for c in key.chars {
+    if unicode.category(c) is not (:nonspacing_mark | :spacing_mark) {
+      text.add(replace(edit accents, ""))
+      text.push_char(c)
+      is_on_s_or_t = c is 's' | 't'
+    } else if is_on_s_or_t and is_hook(c) {
+      text.push_char(comma_below)
+    } else {
+      accents.push_char(c)
+    }
+  }
+
+  text + accents
 }
 
 // This comes before NFKD, which can't sort accents past an invisible character, and would turn an
@@ -96,6 +120,14 @@ fn plain_mark(c: Char) -> Char? {
     '\u{2043}' | '\u{2053}' | '\u{2212}' => '-'
     else => if unicode.category(c) is :dash_punctuation { '-' } else { none }
   }
+}
+
+// Gives one letter for a pair that different keyboards type for the same name.
+table keyboard_twin(c: Char) -> Char? {
+  '\u{f0}'  => '\u{111}'  // Eth and d with a stroke, whose capitals look the same.
+  '\u{6cc}' => '\u{64a}'  // The Persian and the Arabic yeh.
+  '\u{6a9}' => '\u{643}'  // The Persian and the Arabic kaf.
+  else      => none
 }
 
 // Gives the ASCII letter for a dotless i, or for a Cyrillic or Greek letter that looks like a Latin
