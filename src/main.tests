@@ -692,3 +692,21 @@ test "nobody escapes their limit from a second keyboard" with scenarios {
     )
   })
 }
+
+test "an amount with an exponent settles nothing, and isn't quoted" with scenarios {
+  reason = "must be a plain number with no exponent, on line 2"
+  with_tool(() => {
+    write_one_lot(["Ann,15000E-2", "Bob,183"])
+    expect run_command(arguments) == refused("bids.csv: maximum: {reason}")
+
+    write_one_lot(["Ann,1000", "Bob,183"])
+    write_rows("lots.csv", "lot,opening,reserve", "1,50,1500e-3")
+    expect run_command(arguments) == refused("lots.csv: reserve: {reason}")
+
+    write_one_lot(["Ann,1000", "Bob,183"])
+    expect run_with(limits("Ann,4000e-1")) == refused("limits.csv: limit: {reason}")
+
+    write_rows("increments.csv", "from,increment", "0,100e-1")
+    expect run_command(arguments) == refused("increments.csv: increment: {reason}")
+  })
+}
