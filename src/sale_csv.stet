@@ -88,10 +88,17 @@ spec fn has_third_place(cell: [u8]) -> Bool {
   }
 }
 
-spec fn fits_two_places(reader: csv.Reader, column: Str) -> Bool {
+// The cell has only digits, points, signs, spaces and tabs, and so no letter of any script.
+spec fn is_in_figures(cell: [u8]) -> Bool {
   opaque
 
-  reader.get(column) is some(cell) and not has_third_place(cell)
+  every byte in cell { byte is '0'..='9' | '.' | '+' | '-' | ' ' | '\t' }
+}
+
+spec fn is_plain_amount(reader: csv.Reader, column: Str) -> Bool {
+  opaque
+
+  reader.get(column) is some(cell) and is_in_figures(cell) and not has_third_place(cell)
 }
 
 // The name has a character that Unicode counts as a letter or a number.
@@ -114,10 +121,10 @@ pub fn read_increments(text: Str) -> Increments fails Invalid {
     }
   }
 
-  // No amount has more than two digits after its point.
+  // No amount has a letter, or more than two digits after its point.
   claim if succeeds {
     every csv.Reader.decode<BandRow>(source) returned _ {
-      fits_two_places(source, "from") and fits_two_places(source, "increment")
+      is_plain_amount(source, "from") and is_plain_amount(source, "increment")
     }
   }
 
@@ -147,10 +154,10 @@ pub fn read_lots(text: Str) -> BidBook fails Invalid {
     }
   }
 
-  // No amount has more than two digits after its point.
+  // No amount has a letter, or more than two digits after its point.
   claim if succeeds {
     every csv.Reader.decode<LotRow>(source) returned _ {
-      fits_two_places(source, "opening") and fits_two_places(source, "reserve")
+      is_plain_amount(source, "opening") and is_plain_amount(source, "reserve")
     }
   }
 
@@ -182,9 +189,9 @@ pub fn read_bids(text: Str, take book: BidBook) -> BidBook fails Invalid {
     }
   }
 
-  // No amount has more than two digits after its point.
+  // No amount has a letter, or more than two digits after its point.
   claim if succeeds {
-    every csv.Reader.decode<BidRow>(source) returned _ { fits_two_places(source, "maximum") }
+    every csv.Reader.decode<BidRow>(source) returned _ { is_plain_amount(source, "maximum") }
   }
 
   // Every bidder's name has a letter or a digit.
@@ -217,9 +224,9 @@ pub fn read_limits(text: Str, take book: BidBook) -> BidBook fails Invalid {
 
   claim if succeeds { all_rows(text).all(is_one_line) }
 
-  // No amount has more than two digits after its point.
+  // No amount has a letter, or more than two digits after its point.
   claim if succeeds {
-    every csv.Reader.decode<LimitRow>(source) returned _ { fits_two_places(source, "limit") }
+    every csv.Reader.decode<LimitRow>(source) returned _ { is_plain_amount(source, "limit") }
   }
 
   // Every bidder's name has a letter or a digit.
@@ -333,7 +340,7 @@ fn next_row<Row: csv.Csv + Owned>(edit reader: csv.Reader, span: Span, amounts: 
 
   claim if succeeds {
     every csv.Reader.decode<Row>(source) returned _ {
-      every column in amounts { fits_two_places(source, column) }
+      every column in amounts { is_plain_amount(source, column) }
     }
   }
 
@@ -385,7 +392,7 @@ fn advance(edit reader: csv.Reader) -> Bool fails Invalid {
 }
 
 fn check_places(reader: csv.Reader, column: Str) fails Invalid {
-  claim succeeds == fits_two_places(reader, column)
+  claim succeeds == is_plain_amount(reader, column)
 
   cell = reader.get(column) else panic("read_header found every column")
   if has_long_fraction(cell) { fail invalid_at(reader.line, "{column}: {too_many_places}") }

@@ -86,6 +86,31 @@ test "an amount in any column is accepted exactly when it has at most two digits
   }
 }
 
+test "an amount in any column is refused if it has an exponent" (digit: Digit) {
+  number = "{digit + 1}{each("000", "000.", "000.00")}"
+  for exponent in ["", "e0", "e-0", "e1", "E+2", "e-1", "E-3", "e-002"] {
+    cell = "{number}{exponent}"
+    for (column, answer) in [
+      ("from", increments_refusal("from,increment\n{cell},10\n0,5")),
+      ("increment", increments_refusal("from,increment\n0,{cell}")),
+      ("opening", lots_refusal("lot,opening,reserve\n1e-1,{cell},")),
+      ("reserve", lots_refusal("lot,opening,reserve\n1e-1,5,{cell}")),
+      ("maximum", bids_refusal("{header}1,1e-1,{cell},{noon}")),
+      ("limit", limits_refusal("bidder,limit\nAnn,{cell}")),
+    ] {
+      // The CSV library refuses the exponents that have no minus sign, in its own words.
+      kind = if exponent.has('-') {
+        "a plain number with no exponent"
+      } else {
+        "a number with at most 2 decimal places"
+      }
+
+      expect answer
+        == if exponent == "" { "accepted" } else { "{column}: must be {kind}, on line 2" }
+    }
+  }
+}
+
 test "amounts have to be in range" {
   expect bids_refusal("{header}1,Ann,{each(0, -5)},{noon}")
     == "maximum: must be more than 0, on line 2"
