@@ -22,7 +22,7 @@ and one that's cut has the cut amount as its maximum.
    price. It may give the runner-up's maximum. It says nothing of limits or groups, but for
    `no bids left in force`.
 9. The reason that's given for a result is true.
-10. No amount with more than two digits after its point is accepted from a file.
+10. No amount with a letter in it, or more than two digits after its point, is accepted from a file.
 11. When a bids file is accepted, every line below its header that isn't blank, or a blank row, is
     exactly one bid in the sale. In the same way, each is one limit in a limits file, and one lot of
     a group in an either/or file.

@@ -76,7 +76,8 @@ So that a slip can't free someone from an instruction, these are refused:
 - a group with only one lot, or two of a bidder's groups whose names look alike.
 
 Amounts are exact to two decimal places, and are written like `1500` or `1500.25`. A third digit
-after the point is refused even if it's a zero, since `1.500` may have been meant as 1500.
+after the point is refused even if it's a zero, since `1.500` may have been meant as 1500. So is an
+exponent, as in `1e3` or `1500e-3`.
 
 In the bids, limits and either/or files each row has to be on one line, and so does the header. A
 cell there that holds a line break is refused, in any column, since two stray quotes could hide a
@@ -176,7 +177,7 @@ lapsed doesn't count, and one that's cut has the cut amount as its maximum.
 - In all five files, the values that are read from a row reach the sale unchanged.
 - No cell of an accepted bids, limits or either/or file holds a line break, even in the header.
   That's why each line is one row, though the proofs count CSV rows, and only the tests count lines.
-- No amount that's read from an accepted file has more than two digits after its point.
+- No amount that's read from an accepted file has a letter, or more than two digits after its point.
 - Every bidder's or group's name that's read from an accepted file has a character that Unicode
   counts as a letter or a number.
 - `settle` never panics or overflows, however large the amounts.

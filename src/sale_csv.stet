@@ -20,6 +20,7 @@ pub Invalid is Shown {
 
 const hidden_rows = "a quoted cell seems to hold other rows"
 const too_many_places = "must be a number with at most 2 decimal places"
+const not_in_figures = "must be a plain number with no exponent"
 
 // How far a file's rows, and its header, may run. Over several lines, a row that's hidden by stray
 // quotes can only be guessed at, so that isn't allowed of bids or instructions.
@@ -361,8 +362,9 @@ fn next_row<Row: csv.Csv + Owned>(edit reader: csv.Reader, span: Span, amounts: 
     fail Invalid { message: "{e}" }
   }
 
-  // Decoding allows zeros past the second place, but whoever wrote 1.500 may have meant 1500.
-  for column in amounts { check_places(reader, column) }
+  // Decoding allows zeros past the second place, but whoever wrote 1.500 may have meant 1500. It
+  // also allows a negative exponent.
+  for column in amounts { check_amount(reader, column) }
 
   row
 }
@@ -391,11 +393,14 @@ fn advance(edit reader: csv.Reader) -> Bool fails Invalid {
   }
 }
 
-fn check_places(reader: csv.Reader, column: Str) fails Invalid {
+fn check_amount(reader: csv.Reader, column: Str) fails Invalid {
   claim succeeds == is_plain_amount(reader, column)
 
   cell = reader.get(column) else panic("read_header found every column")
   if has_long_fraction(cell) { fail invalid_at(reader.line, "{column}: {too_many_places}") }
+  if not cell.bytes.all(byte => byte.is_digit() or byte is '.' | '+' | '-' | ' ' | '\t') {
+    fail invalid_at(reader.line, "{column}: {not_in_figures}")
+  }
 }
 
 fn has_long_fraction(cell: [u8]) -> Bool {
