@@ -710,3 +710,21 @@ test "an amount with an exponent settles nothing, and isn't quoted" with scenari
     expect run_command(arguments) == refused("increments.csv: increment: {reason}")
   })
 }
+
+test "a heading may wrap onto a year, but can't hide a lot" with scenarios {
+  with_tool(() => {
+    write_one_lot(["Ann,1000", "Bob,183"])
+    write_file(
+      "lots.csv",
+      "lot,opening,reserve,\"Estimate\n2027\",seller,description\n1,50,,300,Cy,Jar\n",
+    )
+    expect run_command(arguments) == sold_over(183, "Ann")
+
+    write_file("increments.csv", "from,increment,\"Revised\n2027\",note\n0,10,,\n")
+    expect run_command(arguments) == sold_over(183, "Ann")
+
+    write_file("lots.csv", "lot,opening,reserve,\"\n2,50,5000,\"\n1,50,,\n")
+    expect run_command(arguments)
+      == refused("lots.csv: a quoted cell seems to hold other rows, on line 1")
+  })
+}
