@@ -358,6 +358,36 @@ test "a stray quote in the header can't swallow a row" {
     == "a quoted cell seems to hold other rows, on line 1"
 }
 
+test "a cell of several lines is refused in the header exactly when it is below the header" {
+  (names, row, read) = each(
+    ("lot,opening,reserve", "1,50,", lots_refusal(_)),
+    ("lot,reserve,seller, OPENING,2024,2025,2026", "1,,Cy,50,,,", lots_refusal(_)),
+    ("from,increment,note", "0,10,", increments_refusal(_)),
+    ("Increment,from,2026,note", "10,0,,", increments_refusal(_)),
+  )
+  column = each(0..=4)
+  lines = ["", "Estimate", "2027", "2,50", "50,x", "2,50,,", "a,b,c,d", ",,,,£5,,,,", "a\n,5,,,"]
+  for first in lines {
+    for second in lines {
+      cell = "\"{first}\n{second}\""
+      below = read(with_notes([names, row], column, ["extra", cell], "\n"))
+      expect read(with_notes([names, row], column, [cell, ""], "\n"))
+        == below.replace("line 2", "line 1")
+    }
+  }
+}
+
+test "a header that has swallowed a row is told from a good one, with or without rows below it" {
+  expect lots_refusal("lot,opening,reserve,\"Estimate\n2027\",seller,description") == "accepted"
+  damaged = each(
+    "lot,opening,reserve,\"note\n1\",100,,ok",
+    "lot,\"note,opening,reserve\n1,12\",100,",
+    "\"note,lot,opening,reserve\n\",1,100,5",
+  )
+  expect lots_refusal("{damaged}{each("", "\n2,5,6,")}")
+    == "a quoted cell seems to hold other rows, on line 1"
+}
+
 test "a lot's note, or its heading, may run over several lines" {
   note = "\"Phoned, twice.\n1 High St, Town, County\nSaid \"\"yes\"\", I think\""
   expect read_lots("lot,opening,reserve,\"our\nnote\"\n1,100,,{note}\n2,100,300,")
