@@ -91,6 +91,9 @@ and one that's cut has the cut amount as its maximum.
 - An empty line is skipped, but a line of just spaces is a row with too few cells, and is refused.
   Only plain spaces leave a row blank, so one with a tab or a no-break space in it is refused too.
 - A line break in a cell is an LF or a CR.
+- If a header wraps and isn't followed by a row of its size, each of its later lines is judged whole
+  as a possible row, even outside the quotes. So `lot,opening,reserve,"note` over `1",100,,ok` is
+  refused.
 - An amount is refused, and never rounded, if it's above 92,233,720,368,547,758.07.
 - Times are compared to the nanosecond. There's no closing time, so every listed bid counts.
 - A lot that's bought for 0.00 uses up its groups. A limit of 0 makes even a bid on such a lot lapse.

@@ -83,10 +83,11 @@ In the bids, limits and either/or files each row has to be on one line, and so d
 cell there that holds a line break is refused, in any column, since two stray quotes could hide a
 row in it.
 
-In the lots and increments files, a quoted cell may run over several lines. It's refused if one of
-them could be another row: a line that has a number with no letters, and enough commas around it to
-be the `opening` or the `increment`. So two stray quotes there can still hide a row that's short of
-a cell, or whose own amount is missing or has letters in it, such as `500 GBP`.
+In the lots and increments files, a quoted cell may run over several lines, in the header or below it.
+It's refused if one of them could be another row: a line that has a number with no letters, and
+enough commas around it to be the `opening` or the `increment`. So two stray quotes there can still
+hide a row that's short of a cell, or whose own amount is missing or has letters in it, such as
+`500 GBP`.
 
 The command exits with 0 once every lot is settled, sold or not. It exits with 1 if a file's contents
 or a statement's name are invalid, and then says why and settles nothing. 2 means a wrong command

@@ -9,7 +9,7 @@ import ./bids { Bid }
 import ./increments { Band, Increments }
 import ./money { Money, PositiveMoney }
 import ./names
-import ./stray_quotes { has_line_break, header_hides_rows, hides_rows }
+import ./stray_quotes { has_line_break, hides_rows, runs_into_rows }
 
 // What's wrong with the text, in words for the person who keeps it.
 pub data Invalid { message: Text }
@@ -23,8 +23,9 @@ const too_many_places = "must be a number with at most 2 decimal places"
 const not_in_figures = "must be a plain number with no exponent"
 
 // How far a file's rows, and its header, may run. Over several lines, a row that's hidden by stray
-// quotes can only be guessed at, so that isn't allowed of bids or instructions.
-type Span = one_line(row_name: Str) | many_lines
+// quotes can only be guessed at, so that isn't allowed of bids or instructions. The guess goes by
+// `amount`, a column that no row may leave empty.
+type Span = one_line(row_name: Str) | many_lines(amount: Str)
 
 // Names are printed in the results, where a line break could forge another lot's result.
 type Name = Text where is_printable(it), "can't be blank or hold control characters"
@@ -129,8 +130,9 @@ pub fn read_increments(text: Str) -> Increments fails Invalid {
     }
   }
 
-  var bands = List<Band>(), reader = read_header<BandRow>(text, :many_lines)
-  while next_row<BandRow>(edit reader, :many_lines, ["increment", "from"]) is some(row) {
+  span = Span.many_lines("increment")
+  var bands = List<Band>(), reader = read_header<BandRow>(text, span)
+  while next_row<BandRow>(edit reader, span, ["increment", "from"]) is some(row) {
     invariant bands.size + rows_left(reader) == row_count(text)
     invariant every csv.Reader.decode<BandRow> returned seen {
       bands.has(Band { from: seen.from, increment: seen.increment })
@@ -162,8 +164,9 @@ pub fn read_lots(text: Str) -> BidBook fails Invalid {
     }
   }
 
-  var book = BidBook.new(), reader = read_header<LotRow>(text, :many_lines)
-  while next_row<LotRow>(edit reader, :many_lines, ["opening", "reserve"]) is some(row) {
+  span = Span.many_lines("opening")
+  var book = BidBook.new(), reader = read_header<LotRow>(text, span)
+  while next_row<LotRow>(edit reader, span, ["opening", "reserve"]) is some(row) {
     invariant book.lot_count() + rows_left(reader) == row_count(text) and book.bid_count() == 0
 
     terms = Terms { opening: row.opening, reserve: row.reserve else 0 }
@@ -311,20 +314,17 @@ fn read_header<Row: csv.Csv>(text: Str, span: Span) -> csv.Reader fails Invalid 
   }
 
   var reader = csv.named_reader(text, ',') catch e { fail Invalid { message: "{e}" } }
-  columns = csv.column_names<Row>()
   match span {
     :one_line(name) => if has_line_break(reader.names) { fail split_row(reader.line, name) }
-    :many_lines => if header_hides_rows(reader.names, columns.size) {
+    :many_lines(amount) => if header_hides_rows(reader, amount) {
       fail invalid_at(reader.line, hidden_rows)
     }
   }
 
-  reader.rename_columns(name => name.trim().lower_ascii()) catch e {
-    fail Invalid { message: "{e}" }
-  }
+  reader.rename_columns(name => column_name(name)) catch e { fail Invalid { message: "{e}" } }
 
   // This also refuses a file with no rows, if it's empty or its only bid was taken for the header.
-  for column in columns {
+  for column in csv.column_names<Row>() {
     if not reader.names.has(column) {
       fail Invalid { message: "the header has no column \"{column}\"" }
     }
@@ -333,8 +333,26 @@ fn read_header<Row: csv.Csv>(text: Str, span: Span) -> csv.Reader fails Invalid 
   reader
 }
 
-// Returns none at the end of the text. `amounts` names the columns that hold amounts, and begins
-// with one that no row may leave empty.
+fn column_name(heading: Str) -> Text { heading.trim().lower_ascii() }
+
+fn header_hides_rows(reader: csv.Reader, amount: Str) -> Bool {
+  if reader.names.find_where(name => column_name(name) == amount) is some(amount_at) {
+    if hides_rows(reader.names, amount_at) { return true }
+    if has_fitting_row(reader) { return false }
+  }
+
+  // Stray quotes may have taken in the amount's own heading, or closed in another column. A row
+  // like that would be refused for its size, but here nothing shows what size the header should be.
+  runs_into_rows(reader.names, name => column_name(name) == amount)
+}
+
+// The next row has the header's number of cells.
+fn has_fitting_row(reader: csv.Reader) -> Bool {
+  var ahead = copy reader
+  ahead.next() catch _ { false }  // The real reader reports this when it gets there.
+}
+
+// Returns none at the end of the text. `amounts` names the columns that hold amounts.
 fn next_row<Row: csv.Csv + Owned>(edit reader: csv.Reader, span: Span, amounts: [Str]) -> Row?
     fails Invalid {
   proved require reader.separator_byte() == ',' and not reader.is_exact()
@@ -352,8 +370,8 @@ fn next_row<Row: csv.Csv + Owned>(edit reader: csv.Reader, span: Span, amounts: 
   if not advance(edit reader) { return none }
   match span {
     :one_line(name) => if has_line_break(reader.row) { fail split_row(reader.line, name) }
-    :many_lines => {
-      amount_at = reader.names.find(amounts[0]) else panic("read_header found every column")
+    :many_lines(amount) => {
+      amount_at = reader.names.find(amount) else panic("read_header found every column")
       if hides_rows(reader.row, amount_at) { fail invalid_at(reader.line, hidden_rows) }
     }
   }

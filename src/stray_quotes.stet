@@ -30,13 +30,14 @@ internal fn hides_rows(row: [Text], amount_at: Int) -> Bool {
   false
 }
 
-// A header that has swallowed rows doesn't say where their amounts are. So it hides one if a line
-// with the `needed` number of cells is followed by another that has a number anywhere.
-internal fn header_hides_rows(names: [Text], needed: Int) -> Bool {
+// Takes a header's first line for the whole header, and looks for a row's amount on its other
+// lines.
+internal fn runs_into_rows(names: [Text], is_amount: fn(Str) -> Bool) -> Bool {
   text = names.join(",")
   lines = text.split_in(line_breaks).map(line => line.split(',').list())
-  full = lines.filter(cells => cells.size >= needed)
-  full.size > 1 and full[1..].any(cells => cells.any(is_number))
+  headings = lines[0]
+  amount_at = headings.find_where(name => is_amount(name)) else return false
+  lines[1..].any(cells => has_amount(cells, amount_at, headings.size - 1 - amount_at))
 }
 
 // Looks for a number with at least so many cells before it and after it. There may be more, since
