@@ -75,7 +75,7 @@ and one that's cut has the cut amount as its maximum.
   and refuses a name that holds control characters, or has nothing visible in it.
 - In a name, any numeral counts as a digit, such as `Ⅳ` or `①`. A character that's invisible, or looks
   like a quotation mark, as `ʺ` (U+02BA) does, doesn't count as a letter even if Unicode says it's one.
- bidders on one lot whose names look the same, since
+- A `BidBook`, and so the command, refuses two bidders on one lot whose names look the same, since
   they may be one person. Such names differ only in case, in the kind or number of spaces, in
   invisible characters, in how an accent is encoded, in the style of a letter, an apostrophe, a
   quotation mark or a dash, in a common Cyrillic or Greek twin of a Latin letter, or by rule 19's

@@ -76,8 +76,8 @@ So that a slip can't free someone from an instruction, these are refused:
 - a group with only one lot, or two of a bidder's groups whose names look alike.
 
 Amounts are exact to two decimal places, and are written like `1500` or `1500.25`. A third digit
-after the point is refused even if it's a zero, since `1.500` may have been meant as 1500. So is an
-exponent, as in `1e3` or `1500e-3`.
+after the point is refused even if it's a zero, since `1.500` may have been meant as 1500. An
+amount with an exponent, such as `1e3` or `1500e-3`, is refused too.
 
 In the bids, limits and either/or files each row has to be on one line, and so does the header. A
 cell there that holds a line break is refused, in any column, since two stray quotes could hide a
@@ -180,7 +180,7 @@ lapsed doesn't count, and one that's cut has the cut amount as its maximum.
   That's why each line is one row, though the proofs count CSV rows, and only the tests count lines.
 - No amount that's read from an accepted file has a letter, or more than two digits after its point.
 - Every bidder's or group's name that's read from an accepted file has a character that Unicode
-  counts as a letter or a number.
+  counts as a letter or a number, since each is checked as it's read.
 - `settle` never panics or overflows, however large the amounts.
 
 For the limits and groups that a `BidBook` holds:
