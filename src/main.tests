@@ -3,65 +3,138 @@ import server/scenarios { CommandResult, run_command, start_command, write_file 
 import ./auction { settle }
 import ./sample_sales { Layout, LotName, SampleSale }
 
-const arguments = "bids.csv --lots lots.csv --increments increments.csv"
-
-const bids =
-  "lot,bidder,maximum,placed\n1,Ann,300,2027-01-05T09:00:00Z\n1,Bob,180,2027-01-05T09:30:00Z\n"
-
-fn with_tool(scene: fn()) {
-  scenarios.run(
-    main,
-    autostart: false,
-    files: [
-      ("bids.csv", bids),
-      ("lots.csv", "lot,opening,reserve\n1,100,\n2,100,\n"),
-      ("increments.csv", "from,increment\n0,10\n"),
-    ],
-    scene,
-  )
+// The text of each file. A test gives only those that differ from this usual sale's.
+data Sale {
+  increments: Text = increments_csv(["0,10"]),
+  lots: Text = lots_named(["1"]),
+  bids: Text = bids_csv(["1,Ann,1000", "1,Bob,183"]),
+  limits: Text? = none,
+  either: Text? = none,
 }
+
+fn csv(header: Str, rows: [Str]) -> Text { "{header}\n{rows.map(row => "{row}\n").join("")}" }
+
+fn increments_csv(rows: [Str]) -> Text { csv("from,increment", rows) }
+fn lots_csv(rows: [Str]) -> Text { csv("lot,opening,reserve", rows) }
+fn limits_csv(rows: [Str]) -> Text { csv("bidder,limit", rows) }
+fn either_csv(rows: [Str]) -> Text { csv("bidder,group,lot", rows) }
+
+// Each of these lots opens at 50, and has no reserve.
+fn lots_named(names: [Str]) -> Text { lots_csv([]) + names.map(name => "{name},50,\n").join("") }
+
+// A row has no time, as in "1,Ann,300". Each is placed an hour after the one before it.
+fn bids_csv(rows: [Str]) -> Text {
+  var text = "lot,bidder,maximum,placed\n"
+  for index, row in rows {
+    text.add("{row},2027-01-05T{(9 + index).zero_pad(2)}:00:00Z\n")
+  }
+
+  text
+}
+
+// Writes the files, and returns the arguments that name them.
+fn Sale.write(self) -> Text {
+  write_file("increments.csv", @increments)
+  write_file("lots.csv", @lots)
+  write_file("bids.csv", @bids)
+  var arguments = "bids.csv --lots lots.csv --increments increments.csv"
+  for (name, file) in [("limits", @limits), ("either", @either)] {
+    if file is some(text) {
+      write_file("{name}.csv", text)
+      arguments.add(" --{name} {name}.csv")
+    }
+  }
+
+  arguments
+}
+
+fn run(sale: Sale, options: Str = "") -> CommandResult { run_command("{sale.write()} {options}") }
+
+fn with_tool(scene: fn()) { scenarios.run(main, autostart: false, scene) }
+
+fn printed(lines: [Str]) -> CommandResult { CommandResult { stdout: "{lines.join("\n")}\n" } }
+
+// The one lot is sold for the usual increment above the runner-up's maximum.
+fn sold_over(runner_up: Int, winner: Str) -> CommandResult {
+  reason = "one increment of 10.00 above the runner-up's {runner_up}.00"
+  printed(["Lot 1: sold to {winner} for {runner_up + 10}.00 ({reason})"])
+}
+
+fn refused(message: Str) -> CommandResult {
+  CommandResult { exit_code: 1, stderr: "absentee: {message}\n" }
+}
+
+// The command line is wrong, or names a file that can't be read.
+fn misused(message: Str) -> CommandResult {
+  CommandResult { exit_code: 2, stderr: "absentee: {message}\n" }
+}
+
+// Expects two sales that differ in a secret to give the same output, which has these words.
+fn expect_alike(first: Sale, second: Sale, words: Str) {
+  result = run(first)
+  expect result == run(second)
+  expect (result.stdout + result.stderr).contains(words)
+}
+
+// The one lot has this reserve, or none if it's empty.
+fn with_reserve(reserve: Str, bids: [Str]) -> Sale {
+  Sale { lots: lots_csv(["1,50,{reserve}"]), bids: bids_csv(bids) }
+}
+
+const four_lots = Sale {
+  lots: lots_named(["1", "2", "3", "4"]),
+  bids: bids_csv([
+    "1,Ann,300", "2,Ann,300", "3,Ann,300", "4,Ann,300", "1,Bob,200", "2,Bob,250", "3,Bob,185",
+  ]),
+}
+
+const bids_on_clocks =
+  bids_csv(["1,Ann,300", "2,Ann,300", "3,Ann,300", "1,Bob,400", "2,Bob,150", "3,Bob,150"])
+
+// These are the bands of README.md's example.
+const three_bands = increments_csv(["0,5", "100,10", "500,50"])
+
+// These are whole rows, for the tests that lay out a bids file themselves.
+const ann = "1,Ann,300,2027-01-05T09:00:00Z"
+const bob = "1,Bob,200,2027-01-05T10:00:00Z"
 
 test "it prints a line for each lot" with scenarios {
   with_tool(() => {
-    expect run_command(arguments) == CommandResult {
-      stdout: "Lot 1: sold to Ann for 190.00 (one increment of 10.00 above the runner-up's 180.00)\n"
-        + "Lot 2: unsold (no bids)\n",
-    }
+    expect run(Sale { lots: lots_named(["1", "2"]) }) == printed([
+      "Lot 1: sold to Ann for 193.00 (one increment of 10.00 above the runner-up's 183.00)",
+      "Lot 2: unsold (no bids)",
+    ])
   })
 }
 
 test "it prints what the library says of each lot, for any sale" (sale: SampleSale, layout: Layout)
     with scenarios {
-  var expected = ""
-  for lot in LotName.all {
+  lines = LotName.all.map(lot => {
     own_bids = sale.bids.filter(bid => bid.lot == lot).map(bid => bid.value())
-    expected.add(
-      "Lot {lot.label}: {explain(settle(sale.terms(lot), sale.increments(), own_bids))}\n"
-    )
+    "Lot {lot.label}: {explain(settle(sale.terms(lot), sale.increments(), own_bids))}"
+  })
+
+  files = Sale {
+    increments: sale.increments_csv(layout),
+    lots: sale.lots_csv(layout),
+    bids: sale.bids_csv(layout),
   }
 
-  with_tool(() => {
-    write_file("bids.csv", sale.bids_csv(layout))
-    write_file("lots.csv", sale.lots_csv(layout))
-    write_file("increments.csv", sale.increments_csv(layout))
-    expect run_command(arguments) == CommandResult { stdout: expected }
-  })
+  with_tool(() => { expect run(files) == printed(lines) })
 }
 
 test "one bad bid settles nothing, and the message says where it is" with scenarios {
+  bids = bids_csv(["1,Ann,300", "1,Bob,180", "2,Cy,0"])
   with_tool(() => {
-    write_file("bids.csv", "{bids}2,Cy,0,2027-01-05T10:00:00Z\n")
-    expect run_command(arguments) == CommandResult {
-      exit_code: 1,
-      stderr: "absentee: bids.csv: maximum: must be more than 0, on line 4\n",
-    }
+    expect run(Sale { lots: lots_named(["1", "2"]), bids })
+      == refused("bids.csv: maximum: must be more than 0, on line 4")
   })
 }
 
 test "a file that can't be read, or a wrong command line, exits with 2" with scenarios {
   with_tool(() => {
-    expect run_command("x --lots lots.csv --increments increments.csv")
-      == CommandResult { exit_code: 2, stderr: "absentee: x: no such file or folder\n" }
+    arguments = Sale {}.write()
+    expect run_command(arguments.replace("bids.csv", "x")) == misused("x: no such file or folder")
     expect run_command("bids.csv").exit_code == 2
     write_file("lots.csv", [0xff])
     expect run_command(arguments).exit_code == 2
@@ -70,43 +143,24 @@ test "a file that can't be read, or a wrong command line, exits with 2" with sce
 
 test "lost output exits with 3" with scenarios {
   with_tool(() => {
-    process = start_command(arguments)
+    process = start_command(Sale {}.write())
     process.close_output()
     expect process.wait_for_exit(1m) == 3
   })
 }
 
-// Runs a sale of one lot, which opens at 100. A bid is a name and a maximum, as in "Ann,300", and
-// each is placed a second after the one before it.
-fn run_lot(reserve: Str, offers: [Str]) -> CommandResult {
-  var rows = "lot,bidder,maximum,placed\n"
-  for second, offer in offers {
-    rows.add("1,{offer},2027-01-05T09:00:{second.zero_pad(2)}Z\n")
-  }
-
-  write_file("bids.csv", rows)
-  write_file("lots.csv", "lot,opening,reserve\n1,100,{reserve}\n")
-  run_command(arguments)
-}
-
-// Expects two sales that differ in a secret to give the same output, which has these words.
-fn expect_alike(first: CommandResult, second: CommandResult, words: Str) {
-  expect first == second
-  expect (first.stdout + first.stderr).contains(words)
-}
-
 test "the output doesn't depend on a maximum that's above the price" with scenarios {
   (reserve, rival, price, words) = each(
-    ("", "Ann,50", 100, "only bidder"),
-    ("", "Bob,50", 100, "raised to the opening"),
-    ("", "Bob,180", 190, "one increment"),
-    ("250", "Bob,180", 250, "raised to the reserve"),
+    ("", "1,Ann,25", 50, "only bidder"),
+    ("", "1,Bob,25", 50, "raised to the opening"),
+    ("", "1,Bob,180", 190, "one increment"),
+    ("250", "1,Bob,180", 250, "raised to the reserve"),
   )
 
   with_tool(() => {
     expect_alike(
-      run_lot(reserve, [rival, "Ann,300"]),
-      run_lot(reserve, ["Ann,7000", rival, "Ann,{each(price, price + 1, 9000)}"]),
+      with_reserve(reserve, [rival, "1,Ann,300"]),
+      with_reserve(reserve, ["1,Ann,7000", rival, "1,Ann,{each(price, price + 1, 9000)}"]),
       words,
     )
   })
@@ -114,22 +168,22 @@ test "the output doesn't depend on a maximum that's above the price" with scenar
 
 test "the output doesn't depend on a reserve that's below the price" with scenarios {
   (rival, price, words) = each(
-    ("Ann,50", 100, "only bidder"),
-    ("Bob,50", 100, "raised to the opening"),
-    ("Bob,180", 190, "one increment"),
-    ("Bob,295", 300, "their maximum"),
-    ("Bob,300", 300, "equal maximums"),
+    ("1,Ann,25", 50, "only bidder"),
+    ("1,Bob,25", 50, "raised to the opening"),
+    ("1,Bob,180", 190, "one increment"),
+    ("1,Bob,295", 300, "their maximum"),
+    ("1,Bob,300", 300, "equal maximums"),
   )
 
   with_tool(() => {
-    offers = [rival, "Ann,300"]
-    expect_alike(run_lot("", offers), run_lot("{each(1, price - 1, price)}", offers), words)
+    bids = [rival, "1,Ann,300"]
+    expect_alike(with_reserve("", bids), with_reserve("{each(1, price - 1, price)}", bids), words)
   })
 }
 
 test "the output doesn't depend on who lost, or on bids below the runner-up's" with scenarios {
   (reserve, maximum, words) = each(
-    ("", 50, "raised to the opening"),
+    ("", 25, "raised to the opening"),
     ("", 180, "one increment"),
     ("", 295, "their maximum"),
     ("", 300, "equal maximums"),
@@ -139,8 +193,8 @@ test "the output doesn't depend on who lost, or on bids below the runner-up's" w
 
   with_tool(() => {
     expect_alike(
-      run_lot(reserve, ["Ann,300", "Bob,{maximum}"]),
-      run_lot(reserve, ["Ann,300", "Cy,900", "Cy,{maximum}", "Di,{each(1, maximum)}"]),
+      with_reserve(reserve, ["1,Ann,300", "1,Bob,{maximum}"]),
+      with_reserve(reserve, ["1,Ann,300", "1,Cy,900", "1,Cy,{maximum}", "1,Di,{each(1, maximum)}"]),
       words,
     )
   })
@@ -148,9 +202,17 @@ test "the output doesn't depend on who lost, or on bids below the runner-up's" w
 
 test "an unsold lot's output doesn't depend on how far short it fell" with scenarios {
   with_tool(() => {
-    expect_alike(run_lot("301", ["Ann,300"]), run_lot("9000", ["Bob,100"]), "reached the reserve")
-    expect_alike(run_lot("", ["Ann,99"]), run_lot("9000", ["Bob,1"]), "reached the opening")
-    expect_alike(run_lot("", []), run_lot("9000", []), "no bids")
+    expect_alike(
+      with_reserve("301", ["1,Ann,300"]),
+      with_reserve("9000", ["1,Bob,50"]),
+      "reached the reserve",
+    )
+    expect_alike(
+      with_reserve("", ["1,Ann,49"]),
+      with_reserve("9000", ["1,Bob,1"]),
+      "reached the opening",
+    )
+    expect_alike(with_reserve("", []), with_reserve("9000", []), "no bids")
   })
 }
 
@@ -164,8 +226,8 @@ test "a refusal doesn't depend on the maximums or the reserve" with scenarios {
 
   with_tool(() => {
     expect_alike(
-      run_lot("250", ["Ann,300", "{bidder},400{suffix}"]),
-      run_lot("770", ["Ann,880", "{bidder},660{suffix}"]),
+      with_reserve("250", ["1,Ann,300", "1,{bidder},400{suffix}"]),
+      with_reserve("770", ["1,Ann,880", "1,{bidder},660{suffix}"]),
       words,
     )
   })
@@ -173,33 +235,25 @@ test "a refusal doesn't depend on the maximums or the reserve" with scenarios {
 
 test "a reserve written 1.500 isn't taken for 1.50" with scenarios {
   with_tool(() => {
-    expect run_lot("1.500", ["Ann,900"]) == CommandResult {
-      exit_code: 1,
-      stderr: "absentee: lots.csv: reserve: must be a number with at most 2 decimal places, on line 2\n",
-    }
-
-    expect run_lot("1500", ["Ann,900"])
-      == CommandResult { stdout: "Lot 1: unsold (no maximum reached the reserve)\n" }
+    expect run(with_reserve("1.500", ["1,Ann,900"]))
+      == refused("lots.csv: reserve: must be a number with at most 2 decimal places, on line 2")
+    expect run(with_reserve("1500", ["1,Ann,900"]))
+      == printed(["Lot 1: unsold (no maximum reached the reserve)"])
   })
 }
 
 test "a maximum or an increment can't have a third decimal place, even a zero" with scenarios {
   reason = "must be a number with at most 2 decimal places"
+  bids = bids_csv(["1,Ann,1500.5", "1,Bob,200.25"])
   with_tool(() => {
-    expect run_lot("", ["Ann,1500.5", "Bob,200.25"]) == CommandResult {
-      stdout: "Lot 1: sold to Ann for 210.25 (one increment of 10.00 above the runner-up's 200.25)\n",
-    }
+    expect run(Sale { bids }) == printed([
+      "Lot 1: sold to Ann for 210.25 (one increment of 10.00 above the runner-up's 200.25)",
+    ])
 
-    expect run_lot("", ["Ann,1500.5", "Bob,200.250"]) == CommandResult {
-      exit_code: 1,
-      stderr: "absentee: bids.csv: maximum: {reason}, on line 3\n",
-    }
-
-    write_file("increments.csv", "from,increment\n0,10.0000\n")
-    expect run_lot("", ["Ann,1500.5", "Bob,200.25"]) == CommandResult {
-      exit_code: 1,
-      stderr: "absentee: increments.csv: increment: {reason}, on line 2\n",
-    }
+    expect run(Sale { bids: bids_csv(["1,Ann,1500.5", "1,Bob,200.250"]) })
+      == refused("bids.csv: maximum: {reason}, on line 3")
+    expect run(Sale { increments: increments_csv(["0,10.0000"]), bids })
+      == refused("increments.csv: increment: {reason}, on line 2")
   })
 }
 
@@ -207,136 +261,70 @@ test "a bid can't vanish between two ditto marks, or run over two lines" with sc
   rest = each("\"\n1,Bob,500 GBP,2027-01-05T10:00:00Z,\"", "\"Ring first\nafter six\"")
   reason = "a cell holds a line break (a bid has to be on one line, and so does the header)"
   with_tool(() => {
-    write_file(
-      "bids.csv",
-      "lot,bidder,maximum,placed,note\n1,Ann,300,2027-01-05T09:00:00Z,{rest}\n",
-    )
-    expect run_command(arguments)
-      == CommandResult { exit_code: 1, stderr: "absentee: bids.csv: {reason}, on line 2\n" }
+    expect run(Sale { bids: csv("lot,bidder,maximum,placed,note", ["{ann},{rest}"]) })
+      == refused("bids.csv: {reason}, on line 2")
   })
 }
 
-const ann = "1,Ann,300,2027-01-05T09:00:00Z"
-const bob = "1,Bob,200,2027-01-05T10:00:00Z"
-
-const sold_to_ann =
-  "Lot 1: sold to Ann for 210.00 (one increment of 10.00 above the runner-up's 200.00)\n"
-
 test "a bid's note may have commas, and a lot's description may run over lines" with scenarios {
-  with_tool(() => {
-    write_file("bids.csv", "lot,bidder,maximum,placed,note\n{ann},\"Ring first, please\"\n{bob},\n")
-    write_file(
-      "lots.csv",
-      "lot,opening,reserve,description\n1,100,,\"A jar.\nBlue, white, chipped, no lid\"\n",
-    )
-    expect run_command(arguments) == CommandResult { stdout: sold_to_ann }
-  })
+  sale = Sale {
+    lots: "lot,opening,reserve,description\n1,50,,\"A jar.\nBlue, white, chipped, no lid\"\n",
+    bids: csv("lot,bidder,maximum,placed,note", ["{ann},\"Ring first, please\"", "{bob},"]),
+  }
+
+  with_tool(() => { expect run(sale) == sold_over(200, "Ann") })
 }
 
 test "one item can't be sold twice, as 12A and as 12a" with scenarios {
   with_tool(() => {
-    write_file("bids.csv", "lot,bidder,maximum,placed\n")
-    write_file("lots.csv", "lot,opening,reserve\n12A,100,\n12a,100,\n")
-    expect run_command(arguments) == CommandResult {
-      exit_code: 1,
-      stderr: "absentee: lots.csv: lot \"12a\" looks like lot \"12A\", which is already listed, on line 3\n",
-    }
-
-    write_file("lots.csv", "lot,opening,reserve\n12A,100,\n12B,100,\n")
-    expect run_command(arguments)
-      == CommandResult { stdout: "Lot 12A: unsold (no bids)\nLot 12B: unsold (no bids)\n" }
+    expect run(Sale { lots: lots_named(["12A", "12a"]), bids: bids_csv([]) })
+      == refused(`lots.csv: lot "12a" looks like lot "12A", which is already listed, on line 3`)
+    expect run(Sale { lots: lots_named(["12A", "12B"]), bids: bids_csv([]) })
+      == printed(["Lot 12A: unsold (no bids)", "Lot 12B: unsold (no bids)"])
   })
 }
 
 test "--lots or --increments given twice is a wrong command line" with scenarios {
   (option, contents) =
-    each(("--lots", "lot,opening,reserve\n1,100,500\n"), ("--increments", "from,increment\n0,50\n"))
+    each(("--lots", lots_csv(["1,50,500"])), ("--increments", increments_csv(["0,50"])))
 
   with_tool(() => {
+    arguments = Sale {}.write()
     write_file("other.csv", contents)
     extra = "{option}{each(" ", "=")}other.csv"
-    result = run_command(each("{extra} {arguments}", "{arguments} {extra}"))
-    expect result.exit_code == 2 and result.stdout == ""
-    expect result.stderr.contains("{option} was given twice")
+    expect run_command(each("{extra} {arguments}", "{arguments} {extra}"))
+      == misused("{option} was given twice (see --help)")
   })
 }
 
 test "a spreadsheet's blank rows don't stop the sale" with scenarios {
-  with_tool(() => {
-    write_file("bids.csv", "lot,bidder,maximum,placed\n{ann}\n,,,\n{bob}\n , ,,\n")
-    write_file("lots.csv", "lot,opening,reserve\n1,100,\n,,\n")
-    write_file("increments.csv", "from,increment\n0,10\n,\n")
-    expect run_command(arguments) == CommandResult { stdout: sold_to_ann }
-  })
+  sale = Sale {
+    increments: increments_csv(["0,10", ","]),
+    lots: lots_csv(["1,50,", ",,"]),
+    bids: csv("lot,bidder,maximum,placed", [ann, ",,,", bob, " , ,,"]),
+  }
+
+  with_tool(() => { expect run(sale) == sold_over(200, "Ann") })
 }
 
 test "a refusal's line number counts the blank rows above it" with scenarios {
   with_tool(() => {
-    write_file("bids.csv", "lot,bidder,maximum,placed\n{ann}\n,,,\n,,500,\n")
-    expect run_command(arguments) == CommandResult {
-      exit_code: 1,
-      stderr: "absentee: bids.csv: lot: can't be blank or hold control characters, on line 4\n",
-    }
+    expect run(Sale { bids: csv("lot,bidder,maximum,placed", [ann, ",,,", ",,500,"]) })
+      == refused("bids.csv: lot: can't be blank or hold control characters, on line 4")
   })
 }
 
-// Writes a sale whose lots open at 100. A bid is a lot, a name and a maximum, as in "1,Ann,300".
-// Bob's are placed an hour after anyone else's.
-fn write_sale(lots: [Str], offers: [Str]) {
-  write_rows("lots.csv", "lot,opening,reserve", lots.map(lot => "{lot},100,").join(" "))
-  write_file(
-    "bids.csv",
-    "lot,bidder,maximum,placed\n"
-      + offers
-        .map(offer => {
-          "{offer},2027-01-05T{if offer.contains("Bob") { "10" } else { "09" }}:00:00Z\n"
-        })
-        .join(""),
-  )
-}
-
-// `rows` has a space between each row and the next.
-fn write_rows(path: Str, header: Str, rows: Str) {
-  write_file(path, "{header}\n{rows.replace(" ", "\n")}")
-}
-
-// Writes the limits file, and returns the option that names it.
-fn limits(rows: Str) -> Text {
-  write_rows("limits.csv", "bidder,limit", rows)
-  "--limits limits.csv"
-}
-
-fn either(rows: Str) -> Text {
-  write_rows("either.csv", "bidder,group,lot", rows)
-  "--either either.csv"
-}
-
-fn run_with(options: Str) -> CommandResult { run_command("{arguments} {options}") }
-
-fn printed(lines: [Str]) -> CommandResult { CommandResult { stdout: "{lines.join("\n")}\n" } }
-
-fn refused(message: Str) -> CommandResult {
-  CommandResult { exit_code: 1, stderr: "absentee: {message}\n" }
-}
-
-fn write_four_lots() {
-  write_sale(
-    ["1", "2", "3", "4"],
-    ["1,Ann,300", "2,Ann,300", "3,Ann,300", "4,Ann,300", "1,Bob,200", "2,Bob,250", "3,Bob,185"],
-  )
-}
-
 test "a limit cuts a bidder's later bids, and then makes them lapse" with scenarios {
+  sale = Sale { ..four_lots, limits: limits_csv(["Ann,400"]) }
   with_tool(() => {
-    write_four_lots()
-    expect run_with(limits("Ann,400")) == printed([
+    expect run(sale) == printed([
       "Lot 1: sold to Ann for 210.00 (one increment of 10.00 above the runner-up's 200.00)",
       "Lot 2: sold to Bob for 200.00 (one increment of 10.00 above the runner-up's 190.00)",
       "Lot 3: sold to Ann for 190.00 (their maximum, less than an increment of 10.00 above the runner-up's 185.00)",
       "Lot 4: unsold (no bids left in force)",
     ])
 
-    expect run_with("{limits("Ann,400")} --statement Ann") == printed([
+    expect run(sale, "--statement Ann") == printed([
       "Lot 1: bought for 210.00",
       "Lot 2: not bought (bid cut to 190.00 by the limit)",
       "Lot 3: bought for 190.00",
@@ -347,18 +335,15 @@ test "a limit cuts a bidder's later bids, and then makes them lapse" with scenar
 }
 
 test "a cut bid keeps its time, which is that of its last revision" with scenarios {
+  limits = limits_csv(["Ann,200"])
   with_tool(() => {
-    write_sale(["1"], ["1,Ann,300", "1,Bob,200"])
-    expect run_with(limits("Ann,200"))
+    expect run(Sale { bids: bids_csv(["1,Ann,300", "1,Bob,200"]), limits })
       == printed(["Lot 1: sold to Ann for 200.00 (the earliest of equal maximums)"])
 
-    write_file(
-      "bids.csv",
-      "lot,bidder,maximum,placed\n{ann}\n{bob}\n1,Ann,500,2027-01-05T11:00:00Z",
-    )
-    expect run_with(limits("Ann,200"))
+    revised = Sale { bids: bids_csv(["1,Ann,300", "1,Bob,200", "1,Ann,500"]), limits }
+    expect run(revised)
       == printed(["Lot 1: sold to Bob for 200.00 (the earliest of equal maximums)"])
-    expect run_with("{limits("Ann,200")} --statement Ann")
+    expect run(revised, "--statement Ann")
       == printed(["Lot 1: not bought (bid cut to 200.00 by the limit)", "Total: 0.00"])
   })
 }
@@ -378,70 +363,75 @@ test "a slip in the limits file settles nothing, and its limit isn't quoted" wit
   )
 
   with_tool(() => {
-    write_four_lots()
-    expect run_with(limits(rows)) == refused("limits.csv: {message}")
+    expect run(Sale { ..four_lots, limits: limits_csv(rows.words().list()) })
+      == refused("limits.csv: {message}")
   })
 }
 
 test "lookalikes on different lots only matter once one of them is named" with scenarios {
+  sale = Sale { lots: lots_named(["1", "2"]), bids: bids_csv(["1,Ann,300", "2,ann,300"]) }
   with_tool(() => {
-    write_sale(["1", "2"], ["1,Ann,300", "2,ann,300"])
-    expect run_with(each("", "{limits("")} {either("")}")) == printed([
-      "Lot 1: sold to Ann for 100.00 (the opening price, as the only bidder)",
-      "Lot 2: sold to ann for 100.00 (the opening price, as the only bidder)",
-    ])
+    expect run(each(sale, Sale { ..sale, limits: limits_csv([]), either: either_csv([]) }))
+      == printed([
+        "Lot 1: sold to Ann for 50.00 (the opening price, as the only bidder)",
+        "Lot 2: sold to ann for 50.00 (the opening price, as the only bidder)",
+      ])
 
     message = "\"Ann\" looks like \"ann\", who has bid in this sale"
-    expect run_with(limits("Ann,100")) == refused("limits.csv: {message}, on line 2")
-    expect run_with(either("Ann,a,1 Ann,a,2")) == refused("either.csv: {message}, on line 2")
-    expect run_with("--statement Ann") == refused("--statement: {message}")
+    expect run(Sale { ..sale, limits: limits_csv(["Ann,100"]) })
+      == refused("limits.csv: {message}, on line 2")
+    expect run(Sale { ..sale, either: either_csv(["Ann,a,1", "Ann,a,2"]) })
+      == refused("either.csv: {message}, on line 2")
+    expect run(sale, "--statement Ann") == refused("--statement: {message}")
   })
 }
 
 test "an optional file or name can't be given twice" with scenarios {
+  (option, value) =
+    each(("--limits", "limits.csv"), ("--either", "either.csv"), ("--statement", "Ann"))
+
   with_tool(() => {
-    option = each(limits("Ann,400"), either(""), "--statement Ann")
-    result = run_with("{option} {option}")
-    expect result.exit_code == 2 and result.stdout == ""
-    expect result.stderr.contains("was given twice")
+    write_file("limits.csv", limits_csv(["Ann,400"]))
+    write_file("either.csv", either_csv([]))
+    expect run(Sale {}, "{option} {value} {option} {value}")
+      == misused("{option} was given twice (see --help)")
   })
 }
 
-const bids_on_clocks: List<Str> = [
-  "1,Ann,300", "2,Ann,300", "3,Ann,300", "1,Bob,400", "2,Bob,150", "3,Bob,150",
-]
-
 test "a bidder buys the first lot of a group that they can, in the lots file's order"
     with scenarios {
+  either = either_csv(["Ann,clocks,1", "Ann,clocks,2", "Ann,clocks,3"])
   with_tool(() => {
-    option = either("Ann,clocks,1 Ann,clocks,2 Ann,clocks,3")
-    write_sale(["1", "2", "3"], bids_on_clocks)
-    expect run_with(option) == printed([
-      "Lot 1: sold to Bob for 310.00 (one increment of 10.00 above the runner-up's 300.00)",
-      "Lot 2: sold to Ann for 160.00 (one increment of 10.00 above the runner-up's 150.00)",
-      "Lot 3: sold to Bob for 100.00 (the opening price, as the only bidder)",
-    ])
+    expect run(Sale { lots: lots_named(["1", "2", "3"]), bids: bids_on_clocks, either })
+      == printed([
+        "Lot 1: sold to Bob for 310.00 (one increment of 10.00 above the runner-up's 300.00)",
+        "Lot 2: sold to Ann for 160.00 (one increment of 10.00 above the runner-up's 150.00)",
+        "Lot 3: sold to Bob for 50.00 (the opening price, as the only bidder)",
+      ])
 
-    write_sale(["3", "2", "1"], bids_on_clocks)
-    expect run_with(option) == printed([
-      "Lot 3: sold to Ann for 160.00 (one increment of 10.00 above the runner-up's 150.00)",
-      "Lot 2: sold to Bob for 100.00 (the opening price, as the only bidder)",
-      "Lot 1: sold to Bob for 100.00 (the opening price, as the only bidder)",
-    ])
+    expect run(Sale { lots: lots_named(["3", "2", "1"]), bids: bids_on_clocks, either })
+      == printed([
+        "Lot 3: sold to Ann for 160.00 (one increment of 10.00 above the runner-up's 150.00)",
+        "Lot 2: sold to Bob for 50.00 (the opening price, as the only bidder)",
+        "Lot 1: sold to Bob for 50.00 (the opening price, as the only bidder)",
+      ])
   })
 }
 
 test "a lot that stays unsold uses up neither a limit nor a group" with scenarios {
+  sale = Sale {
+    lots: lots_csv(["1,50,250", "2,50,"]),
+    bids: bids_csv(["1,Ann,300", "2,Ann,300"]),
+    either: either_csv(["Ann,a,1", "Ann,a,2"]),
+  }
+
   with_tool(() => {
-    write_sale(["1", "2"], ["1,Ann,300", "2,Ann,300"])
-    write_rows("lots.csv", "lot,opening,reserve", "1,100,250 2,100,")
-    option = either("Ann,a,1 Ann,a,2")
-    expect run_with("{option} {limits("Ann,200")}") == printed([
+    expect run(Sale { ..sale, limits: limits_csv(["Ann,200"]) }) == printed([
       "Lot 1: unsold (no maximum reached the reserve)",
-      "Lot 2: sold to Ann for 100.00 (the opening price, as the only bidder)",
+      "Lot 2: sold to Ann for 50.00 (the opening price, as the only bidder)",
     ])
 
-    expect run_with("{option} {limits("Ann,0")}")
+    expect run(Sale { ..sale, limits: limits_csv(["Ann,0"]) })
       == printed(["Lot 1: unsold (no bids left in force)", "Lot 2: unsold (no bids left in force)"])
   })
 }
@@ -463,59 +453,63 @@ test "a slip in the either/or file settles nothing" with scenarios {
   )
 
   with_tool(() => {
-    write_four_lots()
-    expect run_with(either(rows)) == refused("either.csv: {message}")
+    expect run(Sale { ..four_lots, either: either_csv(rows.words().list()) })
+      == refused("either.csv: {message}")
   })
 }
 
 test "a statement needs neither a limit nor a group, but does need a bid" with scenarios {
   with_tool(() => {
-    write_sale(["1", "2", "3", "4"], bids_on_clocks)
-    expect run_with("--statement Bob") == printed([
+    expect run(Sale { ..four_lots, bids: bids_on_clocks }, "--statement Bob") == printed([
       "Lot 1: bought for 310.00",
       "Lot 2: not bought",
       "Lot 3: not bought",
       "Total: 310.00",
     ])
 
-    write_four_lots()
-    expect run_with("--statement Cy") == refused(`--statement: "Cy" has no bid in this sale`)
-    expect run_with("--statement=") == refused(`--statement: "" has no bid in this sale`)
+    expect run(four_lots, "--statement Cy") == refused(`--statement: "Cy" has no bid in this sale`)
+    expect run(four_lots, "--statement=") == refused(`--statement: "" has no bid in this sale`)
   })
 }
 
 test "a statement names the first sold of the purchases that made a bid lapse" with scenarios {
+  sale = Sale {
+    lots: lots_named(["1", "2", "3"]),
+    bids: bids_csv(["1,Ann,300", "2,Ann,300", "3,Ann,300"]),
+    limits: limits_csv(["Ann,100"]),
+    either: either_csv(
+      each(
+        ["Ann,a,2", "Ann,a,3", "Ann,b,1", "Ann,b,3"],
+        ["Ann,b,3", "Ann,a,3", "Ann,b,1", "Ann,a,2"],
+      )
+    ),
+  }
+
   with_tool(() => {
-    write_sale(["1", "2", "3"], ["1,Ann,300", "2,Ann,300", "3,Ann,300"])
-    groups = each("Ann,a,2 Ann,a,3 Ann,b,1 Ann,b,3", "Ann,b,3 Ann,a,3 Ann,b,1 Ann,a,2")
-    expect run_with("{limits("Ann,200")} {either(groups)} --statement Ann") == printed([
-      "Lot 1: bought for 100.00",
-      "Lot 2: bought for 100.00",
+    expect run(sale, "--statement Ann") == printed([
+      "Lot 1: bought for 50.00",
+      "Lot 2: bought for 50.00",
       "Lot 3: not bought (lapsed, lot 1 was bought instead)",
-      "Total: 200.00",
+      "Total: 100.00",
     ])
   })
 }
 
 test "a statement's total is exact, even above the largest amount" with scenarios {
   most = "92233720368547758.07"
+  sale = Sale {
+    lots: lots_csv(["1,{most},", "2,{most},", "3,0.91,"]),
+    bids: bids_csv(["1,Ann,{most}", "2,Ann,{most}", "3,Ann,1"]),
+  }
+
   with_tool(() => {
-    write_sale(["1", "2", "3"], ["1,Ann,{most}", "2,Ann,{most}", "3,Ann,1"])
-    write_rows("lots.csv", "lot,opening,reserve", "1,{most}, 2,{most}, 3,0.91,")
-    expect run_with("--statement Ann") == printed([
+    expect run(sale, "--statement Ann") == printed([
       "Lot 1: bought for {most}",
       "Lot 2: bought for {most}",
       "Lot 3: bought for 0.91",
       "Total: 184467440737095517.05",
     ])
   })
-}
-
-// Writes a sale whose lots open at 50, with the increments of README.md's example.
-fn write_stepped_sale(lots: [Str], offers: [Str]) {
-  write_sale(lots, offers)
-  write_rows("lots.csv", "lot,opening,reserve", lots.map(lot => "{lot},50,").join(" "))
-  write_rows("increments.csv", "from,increment", "0,5 100,10 500,50")
 }
 
 test "--round-up takes a price that's between two steps to the higher one" with scenarios {
@@ -527,26 +521,27 @@ test "--round-up takes a price that's between two steps to the higher one" with 
     ("495", "550.00 (one increment of 10.00 above the runner-up's 495.00, rounded up)"),
   )
 
+  sale = Sale { increments: three_bands, bids: bids_csv(["1,Ann,1000", "1,Bob,{maximum}"]) }
   with_tool(() => {
-    write_stepped_sale(["1"], ["1,Ann,1000", "1,Bob,{maximum}"])
-    expect run_with("--round-up") == printed(["Lot 1: sold to Ann for {words}"])
+    expect run(sale, "--round-up") == printed(["Lot 1: sold to Ann for {words}"])
   })
 }
 
 test "without --round-up, a price stays between steps" with scenarios {
   with_tool(() => {
-    write_stepped_sale(["1"], ["1,Ann,1000", "1,Bob,183"])
-    expect run_command(arguments) == printed([
-      "Lot 1: sold to Ann for 193.00 (one increment of 10.00 above the runner-up's 183.00)",
-    ])
+    expect run(Sale { increments: three_bands }) == sold_over(183, "Ann")
   })
 }
 
 test "an opening price or a reserve is rounded too" with scenarios {
+  sale = Sale {
+    increments: three_bands,
+    lots: lots_csv(["1,52,", "2,50,333", "3,0,", "4,50,2000"]),
+    bids: bids_csv(["1,Ann,1000", "2,Ann,1000", "3,Ann,1000", "4,Ann,1000"]),
+  }
+
   with_tool(() => {
-    write_stepped_sale([], ["1,Ann,1000", "2,Ann,1000", "3,Ann,1000", "4,Ann,1000"])
-    write_rows("lots.csv", "lot,opening,reserve", "1,52, 2,50,333 3,0, 4,50,2000")
-    expect run_with("--round-up") == printed([
+    expect run(sale, "--round-up") == printed([
       "Lot 1: sold to Ann for 55.00 (the opening price, as the only bidder, rounded up)",
       "Lot 2: sold to Ann for 340.00 (raised to the reserve, rounded up)",
       "Lot 3: sold to Ann for 0.00 (the opening price, as the only bidder)",
@@ -561,40 +556,51 @@ test "each band's steps count from its own start" with scenarios {
     (101, "180.00 (one increment of 40.00 above the runner-up's 101.00, rounded up)"),
   )
 
+  sale = Sale {
+    increments: increments_csv(["0,30", "100,40"]),
+    bids: bids_csv(["1,Ann,1000", "1,Bob,{maximum}"]),
+  }
+
   with_tool(() => {
-    write_stepped_sale(["1"], ["1,Ann,1000", "1,Bob,{maximum}"])
-    write_rows("increments.csv", "from,increment", "0,30 100,40")
-    expect run_with("--round-up") == printed(["Lot 1: sold to Ann for {words}"])
+    expect run(sale, "--round-up") == printed(["Lot 1: sold to Ann for {words}"])
   })
 }
 
 test "a statement gives the rounded prices" with scenarios {
+  sale = Sale {
+    increments: three_bands,
+    lots: lots_named(["1", "2"]),
+    bids: bids_csv(["1,Ann,1000", "2,Ann,1000", "1,Bob,183", "2,Bob,98"]),
+  }
+
   with_tool(() => {
-    write_stepped_sale(["1", "2"], ["1,Ann,1000", "2,Ann,1000", "1,Bob,183", "2,Bob,98"])
-    expect run_with("--round-up --statement Ann")
+    expect run(sale, "--round-up --statement Ann")
       == printed(["Lot 1: bought for 200.00", "Lot 2: bought for 110.00", "Total: 310.00"])
   })
 }
 
 test "a rounded price uses up a limit, and rounding never goes past what's left" with scenarios {
+  sale = Sale {
+    increments: three_bands,
+    lots: lots_named(["1", "2", "3"]),
+    bids: bids_csv(["1,Ann,1000", "2,Ann,1000", "3,Ann,1000", "1,Bob,183", "2,Bob,98"]),
+    limits: limits_csv(["Ann,305"]),
+  }
+
   with_tool(() => {
-    write_stepped_sale(
-      ["1", "2", "3"],
-      ["1,Ann,1000", "2,Ann,1000", "3,Ann,1000", "1,Bob,183", "2,Bob,98"],
-    )
-    expect run_with("--round-up {limits("Ann,305")}") == printed([
+    expect run(sale, "--round-up") == printed([
       "Lot 1: sold to Ann for 200.00 (one increment of 10.00 above the runner-up's 183.00, rounded up)",
       "Lot 2: sold to Ann for 105.00 (one increment of 5.00 above the runner-up's 98.00, rounded up to their maximum)",
       "Lot 3: unsold (no bids left in force)",
     ])
 
-    expect run_with("{limits("Ann,305")} {either("Ann,a,1 Ann,a,3")} --statement Ann --round-up")
-      == printed([
-        "Lot 1: bought for 200.00",
-        "Lot 2: bought for 105.00",
-        "Lot 3: not bought (lapsed, lot 1 was bought instead)",
-        "Total: 305.00",
-      ])
+    grouped = Sale { ..sale, either: either_csv(["Ann,a,1", "Ann,a,3"]) }
+    expect run(grouped, "--statement Ann --round-up") == printed([
+      "Lot 1: bought for 200.00",
+      "Lot 2: bought for 105.00",
+      "Lot 3: not bought (lapsed, lot 1 was bought instead)",
+      "Total: 305.00",
+    ])
   })
 }
 
@@ -606,53 +612,33 @@ test "--round-up takes no value, and can't be given twice" with scenarios {
   )
 
   with_tool(() => {
-    write_stepped_sale(["1"], ["1,Ann,1000", "1,Bob,183"])
-    expect run_with(options)
-      == CommandResult { exit_code: 2, stderr: "absentee: {words} (see --help)\n" }
+    expect run(Sale {}, options) == misused("{words} (see --help)")
   })
 }
 
 test "a file that's called --round-up isn't a second use of the option" with scenarios {
+  sale = Sale { bids: bids_csv(["1,Ann,300", "1,Bob,180"]) }
   with_tool(() => {
-    write_file("--round-up", bids)
+    usual = run(sale)
+    write_file("--round-up", sale.bids)
     expect run_command("--lots lots.csv --increments increments.csv --round-up -- --round-up")
-      == run_command(arguments)
+      == usual
   })
 }
 
-// Writes a sale whose one lot opens at 50. A bid is a name and a maximum, as in "Ann,300", and the
-// first is placed an hour before the others.
-fn write_one_lot(offers: [Str]) {
-  var rows = "lot,bidder,maximum,placed\n"
-  for index, offer in offers {
-    rows.add("1,{offer},2027-01-05T{if index == 0 { "09" } else { "10" }}:00:00Z\n")
-  }
-
-  write_file("bids.csv", rows)
-  write_rows("lots.csv", "lot,opening,reserve", "1,50,")
-}
-
-fn sold_over(runner_up: Int, winner: Str) -> CommandResult {
-  reason = "one increment of 10.00 above the runner-up's {runner_up}.00"
-  printed(["Lot 1: sold to {winner} for {runner_up + 10}.00 ({reason})"])
-}
-
 test "a ditto mark can't bid against the person that it stands for" with scenarios {
+  mark = each(`""""`, "\u{3003}", "-")
   with_tool(() => {
-    write_one_lot(["Ann,500", "{each(`""""`, "\u{3003}", "-")},1000"])
-    expect run_command(arguments)
+    expect run(Sale { bids: bids_csv(["1,Ann,500", "1,{mark},1000"]) })
       == refused("bids.csv: bidder: must have a letter or a digit, on line 3")
-
-    write_one_lot(["Ann,500", "李,1000"])
-    expect run_command(arguments) == sold_over(500, "李")
+    expect run(Sale { bids: bids_csv(["1,Ann,500", "1,李,1000"]) }) == sold_over(500, "李")
   })
 }
 
 test "ditto marks can't split a group in two" with scenarios {
+  either = either_csv(["Ann,g,1", "Ann,g,2", `Ann,"""",3`, `Ann,"""",4`])
   with_tool(() => {
-    write_sale([], ["1,Ann,100", "2,Ann,100", "3,Ann,100", "4,Ann,100"])
-    write_rows("lots.csv", "lot,opening,reserve", "1,50, 2,50, 3,50, 4,50,")
-    expect run_with(either(`Ann,g,1 Ann,g,2 Ann,"""",3 Ann,"""",4`))
+    expect run(Sale { ..four_lots, either })
       == refused("either.csv: group: must have a letter or a digit, on line 4")
   })
 }
@@ -661,33 +647,34 @@ test "two clients can't be merged under what a spreadsheet made of their numbers
   name = each("1.23457E+11", "1e+11", `"1,23457E+11"`, "#N/A", "#ref!")
   reason = "can't be a spreadsheet's shortened number or error code"
   with_tool(() => {
-    write_one_lot(["{name},1000", "{name},100", "Bob,183"])
-    expect run_command(arguments) == refused("bids.csv: bidder: {reason}, on line 2")
-
-    write_one_lot(["#1017,1000", "12E4,183"])
-    expect run_command(arguments) == sold_over(183, "#1017")
+    expect run(Sale { bids: bids_csv(["1,{name},1000", "1,{name},100", "1,Bob,183"]) })
+      == refused("bids.csv: bidder: {reason}, on line 2")
+    expect run(Sale { bids: bids_csv(["1,#1017,1000", "1,12E4,183"]) }) == sold_over(183, "#1017")
   })
 }
 
 test "nobody bids against themselves from a second keyboard" with scenarios {
   (comma, cedilla) = ("\u{218}tefan", "\u{15e}tefan")
   with_tool(() => {
-    write_one_lot(["{comma},500", "{cedilla},1000"])
-    expect run_command(arguments) == refused(
+    expect run(Sale { bids: bids_csv(["1,{comma},500", "1,{cedilla},1000"]) }) == refused(
       "bids.csv: \"{cedilla}\" looks like \"{comma}\", who also bid on this lot, on line 3"
     )
 
-    write_one_lot(["{comma},500", "Stefan,1000"])
-    expect run_command(arguments) == sold_over(500, "Stefan")
+    expect run(Sale { bids: bids_csv(["1,{comma},500", "1,Stefan,1000"]) })
+      == sold_over(500, "Stefan")
   })
 }
 
 test "nobody escapes their limit from a second keyboard" with scenarios {
   (stroke, eth) = ("\u{110}ức", "\u{d0}ức")
+  sale = Sale {
+    lots: lots_named(["1", "2"]),
+    bids: bids_csv(["1,{stroke},100", "2,{eth},100"]),
+    limits: limits_csv(["{stroke},50"]),
+  }
+
   with_tool(() => {
-    write_sale([], ["1,{stroke},100", "2,{eth},100"])
-    write_rows("lots.csv", "lot,opening,reserve", "1,50, 2,50,")
-    expect run_with(limits("{stroke},50")) == refused(
+    expect run(sale) == refused(
       "limits.csv: \"{stroke}\" looks like \"{eth}\", who has bid in this sale, on line 2"
     )
   })
@@ -696,35 +683,23 @@ test "nobody escapes their limit from a second keyboard" with scenarios {
 test "an amount with an exponent settles nothing, and isn't quoted" with scenarios {
   reason = "must be a plain number with no exponent, on line 2"
   with_tool(() => {
-    write_one_lot(["Ann,15000E-2", "Bob,183"])
-    expect run_command(arguments) == refused("bids.csv: maximum: {reason}")
-
-    write_one_lot(["Ann,1000", "Bob,183"])
-    write_rows("lots.csv", "lot,opening,reserve", "1,50,1500e-3")
-    expect run_command(arguments) == refused("lots.csv: reserve: {reason}")
-
-    write_one_lot(["Ann,1000", "Bob,183"])
-    expect run_with(limits("Ann,4000e-1")) == refused("limits.csv: limit: {reason}")
-
-    write_rows("increments.csv", "from,increment", "0,100e-1")
-    expect run_command(arguments) == refused("increments.csv: increment: {reason}")
+    expect run(Sale { bids: bids_csv(["1,Ann,15000E-2", "1,Bob,183"]) })
+      == refused("bids.csv: maximum: {reason}")
+    expect run(Sale { lots: lots_csv(["1,50,1500e-3"]) }) == refused("lots.csv: reserve: {reason}")
+    expect run(Sale { limits: limits_csv(["Ann,4000e-1"]) })
+      == refused("limits.csv: limit: {reason}")
+    expect run(Sale { increments: increments_csv(["0,100e-1"]) })
+      == refused("increments.csv: increment: {reason}")
   })
 }
 
 test "a heading may wrap onto a year, but can't hide a lot" with scenarios {
+  lots = "lot,opening,reserve,\"Estimate\n2027\",seller,description\n1,50,,300,Cy,Jar\n"
+  increments = "from,increment,\"Revised\n2027\",note\n0,10,,\n"
   with_tool(() => {
-    write_one_lot(["Ann,1000", "Bob,183"])
-    write_file(
-      "lots.csv",
-      "lot,opening,reserve,\"Estimate\n2027\",seller,description\n1,50,,300,Cy,Jar\n",
-    )
-    expect run_command(arguments) == sold_over(183, "Ann")
-
-    write_file("increments.csv", "from,increment,\"Revised\n2027\",note\n0,10,,\n")
-    expect run_command(arguments) == sold_over(183, "Ann")
-
-    write_file("lots.csv", "lot,opening,reserve,\"\n2,50,5000,\"\n1,50,,\n")
-    expect run_command(arguments)
+    expect run(Sale { lots }) == sold_over(183, "Ann")
+    expect run(Sale { increments, lots }) == sold_over(183, "Ann")
+    expect run(Sale { increments, lots: "lot,opening,reserve,\"\n2,50,5000,\"\n1,50,,\n" })
       == refused("lots.csv: a quoted cell seems to hold other rows, on line 1")
   })
 }
