@@ -98,6 +98,8 @@ const three_bands = increments_csv(["0,5", "100,10", "500,50"])
 const ann = "1,Ann,300,2027-01-05T09:00:00Z"
 const bob = "1,Bob,200,2027-01-05T10:00:00Z"
 
+// ---- Results ----
+
 test "it prints a line for each lot" with scenarios {
   with_tool(() => {
     expect run(Sale { lots: lots_named(["1", "2"]) }) == printed([
@@ -123,13 +125,7 @@ test "it prints what the library says of each lot, for any sale" (sale: SampleSa
   with_tool(() => { expect run(files) == printed(lines) })
 }
 
-test "one bad bid settles nothing, and the message says where it is" with scenarios {
-  bids = bids_csv(["1,Ann,300", "1,Bob,180", "2,Cy,0"])
-  with_tool(() => {
-    expect run(Sale { lots: lots_named(["1", "2"]), bids })
-      == refused("bids.csv: maximum: must be more than 0, on line 4")
-  })
-}
+// ---- The command line and exit codes ----
 
 test "a file that can't be read, or a wrong command line, exits with 2" with scenarios {
   with_tool(() => {
@@ -149,89 +145,110 @@ test "lost output exits with 3" with scenarios {
   })
 }
 
-test "the output doesn't depend on a maximum that's above the price" with scenarios {
-  (reserve, rival, price, words) = each(
-    ("", "1,Ann,25", 50, "only bidder"),
-    ("", "1,Bob,25", 50, "raised to the opening"),
-    ("", "1,Bob,180", 190, "one increment"),
-    ("250", "1,Bob,180", 250, "raised to the reserve"),
+test "--lots or --increments given twice is a wrong command line" with scenarios {
+  (option, contents) =
+    each(("--lots", lots_csv(["1,50,500"])), ("--increments", increments_csv(["0,50"])))
+
+  with_tool(() => {
+    arguments = Sale {}.write()
+    write_file("other.csv", contents)
+    extra = "{option}{each(" ", "=")}other.csv"
+    expect run_command(each("{extra} {arguments}", "{arguments} {extra}"))
+      == misused("{option} was given twice (see --help)")
+  })
+}
+
+test "an optional file or name can't be given twice" with scenarios {
+  (option, value) =
+    each(("--limits", "limits.csv"), ("--either", "either.csv"), ("--statement", "Ann"))
+
+  with_tool(() => {
+    write_file("limits.csv", limits_csv(["Ann,400"]))
+    write_file("either.csv", either_csv([]))
+    expect run(Sale {}, "{option} {value} {option} {value}")
+      == misused("{option} was given twice (see --help)")
+  })
+}
+
+test "--round-up takes no value, and can't be given twice" with scenarios {
+  (options, words) = each(
+    ("--round-up --round-up", "--round-up was given twice"),
+    ("--round-up --statement Ann --round-up", "--round-up was given twice"),
+    ("--round-up={each("true", "false")}", "--round-up doesn't take a value"),
   )
 
   with_tool(() => {
-    expect_alike(
-      with_reserve(reserve, [rival, "1,Ann,300"]),
-      with_reserve(reserve, ["1,Ann,7000", rival, "1,Ann,{each(price, price + 1, 9000)}"]),
-      words,
-    )
+    expect run(Sale {}, options) == misused("{words} (see --help)")
   })
 }
 
-test "the output doesn't depend on a reserve that's below the price" with scenarios {
-  (rival, price, words) = each(
-    ("1,Ann,25", 50, "only bidder"),
-    ("1,Bob,25", 50, "raised to the opening"),
-    ("1,Bob,180", 190, "one increment"),
-    ("1,Bob,295", 300, "their maximum"),
-    ("1,Bob,300", 300, "equal maximums"),
-  )
-
+test "a file that's called --round-up isn't a second use of the option" with scenarios {
+  sale = Sale { bids: bids_csv(["1,Ann,300", "1,Bob,180"]) }
   with_tool(() => {
-    bids = [rival, "1,Ann,300"]
-    expect_alike(with_reserve("", bids), with_reserve("{each(1, price - 1, price)}", bids), words)
+    usual = run(sale)
+    write_file("--round-up", sale.bids)
+    expect run_command("--lots lots.csv --increments increments.csv --round-up -- --round-up")
+      == usual
   })
 }
 
-test "the output doesn't depend on who lost, or on bids below the runner-up's" with scenarios {
-  (reserve, maximum, words) = each(
-    ("", 25, "raised to the opening"),
-    ("", 180, "one increment"),
-    ("", 295, "their maximum"),
-    ("", 300, "equal maximums"),
-    ("250", 180, "raised to the reserve"),
-    ("400", 180, "unsold"),
-  )
+// ---- Rows and cells ----
 
+test "one bad bid settles nothing, and the message says where it is" with scenarios {
+  bids = bids_csv(["1,Ann,300", "1,Bob,180", "2,Cy,0"])
   with_tool(() => {
-    expect_alike(
-      with_reserve(reserve, ["1,Ann,300", "1,Bob,{maximum}"]),
-      with_reserve(reserve, ["1,Ann,300", "1,Cy,900", "1,Cy,{maximum}", "1,Di,{each(1, maximum)}"]),
-      words,
-    )
+    expect run(Sale { lots: lots_named(["1", "2"]), bids })
+      == refused("bids.csv: maximum: must be more than 0, on line 4")
   })
 }
 
-test "an unsold lot's output doesn't depend on how far short it fell" with scenarios {
+test "a spreadsheet's blank rows don't stop the sale" with scenarios {
+  sale = Sale {
+    increments: increments_csv(["0,10", ","]),
+    lots: lots_csv(["1,50,", ",,"]),
+    bids: csv("lot,bidder,maximum,placed", [ann, ",,,", bob, " , ,,"]),
+  }
+
+  with_tool(() => { expect run(sale) == sold_over(200, "Ann") })
+}
+
+test "a refusal's line number counts the blank rows above it" with scenarios {
   with_tool(() => {
-    expect_alike(
-      with_reserve("301", ["1,Ann,300"]),
-      with_reserve("9000", ["1,Bob,50"]),
-      "reached the reserve",
-    )
-    expect_alike(
-      with_reserve("", ["1,Ann,49"]),
-      with_reserve("9000", ["1,Bob,1"]),
-      "reached the opening",
-    )
-    expect_alike(with_reserve("", []), with_reserve("9000", []), "no bids")
+    expect run(Sale { bids: csv("lot,bidder,maximum,placed", [ann, ",,,", ",,500,"]) })
+      == refused("bids.csv: lot: can't be blank or hold control characters, on line 4")
   })
 }
 
-test "a refusal doesn't depend on the maximums or the reserve" with scenarios {
-  (bidder, suffix, words) = each(
-    ("ann", "", "looks like"),
-    ("", "", "can't be blank"),
-    ("Bob", ".001", "decimal places"),
-    ("Bob", ",000", "number of cells"),
-  )
-
+test "a bid can't vanish between two ditto marks, or run over two lines" with scenarios {
+  rest = each("\"\n1,Bob,500 GBP,2027-01-05T10:00:00Z,\"", "\"Ring first\nafter six\"")
+  reason = "a cell holds a line break (a bid has to be on one line, and so does the header)"
   with_tool(() => {
-    expect_alike(
-      with_reserve("250", ["1,Ann,300", "1,{bidder},400{suffix}"]),
-      with_reserve("770", ["1,Ann,880", "1,{bidder},660{suffix}"]),
-      words,
-    )
+    expect run(Sale { bids: csv("lot,bidder,maximum,placed,note", ["{ann},{rest}"]) })
+      == refused("bids.csv: {reason}, on line 2")
   })
 }
+
+test "a bid's note may have commas, and a lot's description may run over lines" with scenarios {
+  sale = Sale {
+    lots: "lot,opening,reserve,description\n1,50,,\"A jar.\nBlue, white, chipped, no lid\"\n",
+    bids: csv("lot,bidder,maximum,placed,note", ["{ann},\"Ring first, please\"", "{bob},"]),
+  }
+
+  with_tool(() => { expect run(sale) == sold_over(200, "Ann") })
+}
+
+test "a heading may wrap onto a year, but can't hide a lot" with scenarios {
+  lots = "lot,opening,reserve,\"Estimate\n2027\",seller,description\n1,50,,300,Cy,Jar\n"
+  increments = "from,increment,\"Revised\n2027\",note\n0,10,,\n"
+  with_tool(() => {
+    expect run(Sale { lots }) == sold_over(183, "Ann")
+    expect run(Sale { increments, lots }) == sold_over(183, "Ann")
+    expect run(Sale { increments, lots: "lot,opening,reserve,\"\n2,50,5000,\"\n1,50,,\n" })
+      == refused("lots.csv: a quoted cell seems to hold other rows, on line 1")
+  })
+}
+
+// ---- Amounts ----
 
 test "a reserve written 1.500 isn't taken for 1.50" with scenarios {
   with_tool(() => {
@@ -257,23 +274,20 @@ test "a maximum or an increment can't have a third decimal place, even a zero" w
   })
 }
 
-test "a bid can't vanish between two ditto marks, or run over two lines" with scenarios {
-  rest = each("\"\n1,Bob,500 GBP,2027-01-05T10:00:00Z,\"", "\"Ring first\nafter six\"")
-  reason = "a cell holds a line break (a bid has to be on one line, and so does the header)"
+test "an amount with an exponent settles nothing, and isn't quoted" with scenarios {
+  reason = "must be a plain number with no exponent, on line 2"
   with_tool(() => {
-    expect run(Sale { bids: csv("lot,bidder,maximum,placed,note", ["{ann},{rest}"]) })
-      == refused("bids.csv: {reason}, on line 2")
+    expect run(Sale { bids: bids_csv(["1,Ann,15000E-2", "1,Bob,183"]) })
+      == refused("bids.csv: maximum: {reason}")
+    expect run(Sale { lots: lots_csv(["1,50,1500e-3"]) }) == refused("lots.csv: reserve: {reason}")
+    expect run(Sale { limits: limits_csv(["Ann,4000e-1"]) })
+      == refused("limits.csv: limit: {reason}")
+    expect run(Sale { increments: increments_csv(["0,100e-1"]) })
+      == refused("increments.csv: increment: {reason}")
   })
 }
 
-test "a bid's note may have commas, and a lot's description may run over lines" with scenarios {
-  sale = Sale {
-    lots: "lot,opening,reserve,description\n1,50,,\"A jar.\nBlue, white, chipped, no lid\"\n",
-    bids: csv("lot,bidder,maximum,placed,note", ["{ann},\"Ring first, please\"", "{bob},"]),
-  }
-
-  with_tool(() => { expect run(sale) == sold_over(200, "Ann") })
-}
+// ---- Names ----
 
 test "one item can't be sold twice, as 12A and as 12a" with scenarios {
   with_tool(() => {
@@ -284,35 +298,79 @@ test "one item can't be sold twice, as 12A and as 12a" with scenarios {
   })
 }
 
-test "--lots or --increments given twice is a wrong command line" with scenarios {
-  (option, contents) =
-    each(("--lots", lots_csv(["1,50,500"])), ("--increments", increments_csv(["0,50"])))
-
+test "lookalikes on different lots only matter once one of them is named" with scenarios {
+  sale = Sale { lots: lots_named(["1", "2"]), bids: bids_csv(["1,Ann,300", "2,ann,300"]) }
   with_tool(() => {
-    arguments = Sale {}.write()
-    write_file("other.csv", contents)
-    extra = "{option}{each(" ", "=")}other.csv"
-    expect run_command(each("{extra} {arguments}", "{arguments} {extra}"))
-      == misused("{option} was given twice (see --help)")
+    expect run(each(sale, Sale { ..sale, limits: limits_csv([]), either: either_csv([]) }))
+      == printed([
+        "Lot 1: sold to Ann for 50.00 (the opening price, as the only bidder)",
+        "Lot 2: sold to ann for 50.00 (the opening price, as the only bidder)",
+      ])
+
+    message = "\"Ann\" looks like \"ann\", who has bid in this sale"
+    expect run(Sale { ..sale, limits: limits_csv(["Ann,100"]) })
+      == refused("limits.csv: {message}, on line 2")
+    expect run(Sale { ..sale, either: either_csv(["Ann,a,1", "Ann,a,2"]) })
+      == refused("either.csv: {message}, on line 2")
+    expect run(sale, "--statement Ann") == refused("--statement: {message}")
   })
 }
 
-test "a spreadsheet's blank rows don't stop the sale" with scenarios {
+test "nobody bids against themselves from a second keyboard" with scenarios {
+  (comma, cedilla) = ("\u{218}tefan", "\u{15e}tefan")
+  with_tool(() => {
+    expect run(Sale { bids: bids_csv(["1,{comma},500", "1,{cedilla},1000"]) }) == refused(
+      "bids.csv: \"{cedilla}\" looks like \"{comma}\", who also bid on this lot, on line 3"
+    )
+
+    expect run(Sale { bids: bids_csv(["1,{comma},500", "1,Stefan,1000"]) })
+      == sold_over(500, "Stefan")
+  })
+}
+
+test "nobody escapes their limit from a second keyboard" with scenarios {
+  (stroke, eth) = ("\u{110}ức", "\u{d0}ức")
   sale = Sale {
-    increments: increments_csv(["0,10", ","]),
-    lots: lots_csv(["1,50,", ",,"]),
-    bids: csv("lot,bidder,maximum,placed", [ann, ",,,", bob, " , ,,"]),
+    lots: lots_named(["1", "2"]),
+    bids: bids_csv(["1,{stroke},100", "2,{eth},100"]),
+    limits: limits_csv(["{stroke},50"]),
   }
 
-  with_tool(() => { expect run(sale) == sold_over(200, "Ann") })
-}
-
-test "a refusal's line number counts the blank rows above it" with scenarios {
   with_tool(() => {
-    expect run(Sale { bids: csv("lot,bidder,maximum,placed", [ann, ",,,", ",,500,"]) })
-      == refused("bids.csv: lot: can't be blank or hold control characters, on line 4")
+    expect run(sale) == refused(
+      "limits.csv: \"{stroke}\" looks like \"{eth}\", who has bid in this sale, on line 2"
+    )
   })
 }
+
+test "a ditto mark can't bid against the person that it stands for" with scenarios {
+  mark = each(`""""`, "\u{3003}", "-")
+  with_tool(() => {
+    expect run(Sale { bids: bids_csv(["1,Ann,500", "1,{mark},1000"]) })
+      == refused("bids.csv: bidder: must have a letter or a digit, on line 3")
+    expect run(Sale { bids: bids_csv(["1,Ann,500", "1,李,1000"]) }) == sold_over(500, "李")
+  })
+}
+
+test "ditto marks can't split a group in two" with scenarios {
+  either = either_csv(["Ann,g,1", "Ann,g,2", `Ann,"""",3`, `Ann,"""",4`])
+  with_tool(() => {
+    expect run(Sale { ..four_lots, either })
+      == refused("either.csv: group: must have a letter or a digit, on line 4")
+  })
+}
+
+test "two clients can't be merged under what a spreadsheet made of their numbers" with scenarios {
+  name = each("1.23457E+11", "1e+11", `"1,23457E+11"`, "#N/A", "#ref!")
+  reason = "can't be a spreadsheet's shortened number or error code"
+  with_tool(() => {
+    expect run(Sale { bids: bids_csv(["1,{name},1000", "1,{name},100", "1,Bob,183"]) })
+      == refused("bids.csv: bidder: {reason}, on line 2")
+    expect run(Sale { bids: bids_csv(["1,#1017,1000", "1,12E4,183"]) }) == sold_over(183, "#1017")
+  })
+}
+
+// ---- Limits and groups ----
 
 test "a limit cuts a bidder's later bids, and then makes them lapse" with scenarios {
   sale = Sale { ..four_lots, limits: limits_csv(["Ann,400"]) }
@@ -345,56 +403,6 @@ test "a cut bid keeps its time, which is that of its last revision" with scenari
       == printed(["Lot 1: sold to Bob for 200.00 (the earliest of equal maximums)"])
     expect run(revised, "--statement Ann")
       == printed(["Lot 1: not bought (bid cut to 200.00 by the limit)", "Total: 0.00"])
-  })
-}
-
-test "a slip in the limits file settles nothing, and its limit isn't quoted" with scenarios {
-  (rows, message) = each(
-    ("Anne,400", "\"Anne\" has no bid in this sale, on line 2"),
-    ("Ann,", "limit: is empty, but must be a number with at most 2 decimal places, on line 2"),
-    ("Ann,1.500", "limit: must be a number with at most 2 decimal places, on line 2"),
-    ("Ann,-400", "limit: can't be negative, on line 2"),
-    ("Ann,400 Ann,400", "\"Ann\" already has a limit, on line 3"),
-    ("Bob,400 , ANN,400", "\"ANN\" looks like \"Ann\", who has bid in this sale, on line 4"),
-    (
-      "\"Ann,400 Bob\",400",
-      "a cell holds a line break (a limit has to be on one line, and so does the header), on line 2",
-    ),
-  )
-
-  with_tool(() => {
-    expect run(Sale { ..four_lots, limits: limits_csv(rows.words().list()) })
-      == refused("limits.csv: {message}")
-  })
-}
-
-test "lookalikes on different lots only matter once one of them is named" with scenarios {
-  sale = Sale { lots: lots_named(["1", "2"]), bids: bids_csv(["1,Ann,300", "2,ann,300"]) }
-  with_tool(() => {
-    expect run(each(sale, Sale { ..sale, limits: limits_csv([]), either: either_csv([]) }))
-      == printed([
-        "Lot 1: sold to Ann for 50.00 (the opening price, as the only bidder)",
-        "Lot 2: sold to ann for 50.00 (the opening price, as the only bidder)",
-      ])
-
-    message = "\"Ann\" looks like \"ann\", who has bid in this sale"
-    expect run(Sale { ..sale, limits: limits_csv(["Ann,100"]) })
-      == refused("limits.csv: {message}, on line 2")
-    expect run(Sale { ..sale, either: either_csv(["Ann,a,1", "Ann,a,2"]) })
-      == refused("either.csv: {message}, on line 2")
-    expect run(sale, "--statement Ann") == refused("--statement: {message}")
-  })
-}
-
-test "an optional file or name can't be given twice" with scenarios {
-  (option, value) =
-    each(("--limits", "limits.csv"), ("--either", "either.csv"), ("--statement", "Ann"))
-
-  with_tool(() => {
-    write_file("limits.csv", limits_csv(["Ann,400"]))
-    write_file("either.csv", either_csv([]))
-    expect run(Sale {}, "{option} {value} {option} {value}")
-      == misused("{option} was given twice (see --help)")
   })
 }
 
@@ -436,6 +444,26 @@ test "a lot that stays unsold uses up neither a limit nor a group" with scenario
   })
 }
 
+test "a slip in the limits file settles nothing, and its limit isn't quoted" with scenarios {
+  (rows, message) = each(
+    ("Anne,400", "\"Anne\" has no bid in this sale, on line 2"),
+    ("Ann,", "limit: is empty, but must be a number with at most 2 decimal places, on line 2"),
+    ("Ann,1.500", "limit: must be a number with at most 2 decimal places, on line 2"),
+    ("Ann,-400", "limit: can't be negative, on line 2"),
+    ("Ann,400 Ann,400", "\"Ann\" already has a limit, on line 3"),
+    ("Bob,400 , ANN,400", "\"ANN\" looks like \"Ann\", who has bid in this sale, on line 4"),
+    (
+      "\"Ann,400 Bob\",400",
+      "a cell holds a line break (a limit has to be on one line, and so does the header), on line 2",
+    ),
+  )
+
+  with_tool(() => {
+    expect run(Sale { ..four_lots, limits: limits_csv(rows.words().list()) })
+      == refused("limits.csv: {message}")
+  })
+}
+
 test "a slip in the either/or file settles nothing" with scenarios {
   (rows, message) = each(
     ("Bob,a,3 Bob,a,4", `"Bob" has no bid on lot "4", on line 3`),
@@ -457,6 +485,8 @@ test "a slip in the either/or file settles nothing" with scenarios {
       == refused("either.csv: {message}")
   })
 }
+
+// ---- Statements ----
 
 test "a statement needs neither a limit nor a group, but does need a bid" with scenarios {
   with_tool(() => {
@@ -511,6 +541,8 @@ test "a statement's total is exact, even above the largest amount" with scenario
     ])
   })
 }
+
+// ---- Rounding up ----
 
 test "--round-up takes a price that's between two steps to the higher one" with scenarios {
   (maximum, words) = each(
@@ -604,102 +636,88 @@ test "a rounded price uses up a limit, and rounding never goes past what's left"
   })
 }
 
-test "--round-up takes no value, and can't be given twice" with scenarios {
-  (options, words) = each(
-    ("--round-up --round-up", "--round-up was given twice"),
-    ("--round-up --statement Ann --round-up", "--round-up was given twice"),
-    ("--round-up={each("true", "false")}", "--round-up doesn't take a value"),
+// ---- Secrets ----
+
+test "the output doesn't depend on a maximum that's above the price" with scenarios {
+  (reserve, rival, price, words) = each(
+    ("", "1,Ann,25", 50, "only bidder"),
+    ("", "1,Bob,25", 50, "raised to the opening"),
+    ("", "1,Bob,180", 190, "one increment"),
+    ("250", "1,Bob,180", 250, "raised to the reserve"),
   )
 
   with_tool(() => {
-    expect run(Sale {}, options) == misused("{words} (see --help)")
-  })
-}
-
-test "a file that's called --round-up isn't a second use of the option" with scenarios {
-  sale = Sale { bids: bids_csv(["1,Ann,300", "1,Bob,180"]) }
-  with_tool(() => {
-    usual = run(sale)
-    write_file("--round-up", sale.bids)
-    expect run_command("--lots lots.csv --increments increments.csv --round-up -- --round-up")
-      == usual
-  })
-}
-
-test "a ditto mark can't bid against the person that it stands for" with scenarios {
-  mark = each(`""""`, "\u{3003}", "-")
-  with_tool(() => {
-    expect run(Sale { bids: bids_csv(["1,Ann,500", "1,{mark},1000"]) })
-      == refused("bids.csv: bidder: must have a letter or a digit, on line 3")
-    expect run(Sale { bids: bids_csv(["1,Ann,500", "1,李,1000"]) }) == sold_over(500, "李")
-  })
-}
-
-test "ditto marks can't split a group in two" with scenarios {
-  either = either_csv(["Ann,g,1", "Ann,g,2", `Ann,"""",3`, `Ann,"""",4`])
-  with_tool(() => {
-    expect run(Sale { ..four_lots, either })
-      == refused("either.csv: group: must have a letter or a digit, on line 4")
-  })
-}
-
-test "two clients can't be merged under what a spreadsheet made of their numbers" with scenarios {
-  name = each("1.23457E+11", "1e+11", `"1,23457E+11"`, "#N/A", "#ref!")
-  reason = "can't be a spreadsheet's shortened number or error code"
-  with_tool(() => {
-    expect run(Sale { bids: bids_csv(["1,{name},1000", "1,{name},100", "1,Bob,183"]) })
-      == refused("bids.csv: bidder: {reason}, on line 2")
-    expect run(Sale { bids: bids_csv(["1,#1017,1000", "1,12E4,183"]) }) == sold_over(183, "#1017")
-  })
-}
-
-test "nobody bids against themselves from a second keyboard" with scenarios {
-  (comma, cedilla) = ("\u{218}tefan", "\u{15e}tefan")
-  with_tool(() => {
-    expect run(Sale { bids: bids_csv(["1,{comma},500", "1,{cedilla},1000"]) }) == refused(
-      "bids.csv: \"{cedilla}\" looks like \"{comma}\", who also bid on this lot, on line 3"
-    )
-
-    expect run(Sale { bids: bids_csv(["1,{comma},500", "1,Stefan,1000"]) })
-      == sold_over(500, "Stefan")
-  })
-}
-
-test "nobody escapes their limit from a second keyboard" with scenarios {
-  (stroke, eth) = ("\u{110}ức", "\u{d0}ức")
-  sale = Sale {
-    lots: lots_named(["1", "2"]),
-    bids: bids_csv(["1,{stroke},100", "2,{eth},100"]),
-    limits: limits_csv(["{stroke},50"]),
-  }
-
-  with_tool(() => {
-    expect run(sale) == refused(
-      "limits.csv: \"{stroke}\" looks like \"{eth}\", who has bid in this sale, on line 2"
+    expect_alike(
+      with_reserve(reserve, [rival, "1,Ann,300"]),
+      with_reserve(reserve, ["1,Ann,7000", rival, "1,Ann,{each(price, price + 1, 9000)}"]),
+      words,
     )
   })
 }
 
-test "an amount with an exponent settles nothing, and isn't quoted" with scenarios {
-  reason = "must be a plain number with no exponent, on line 2"
+test "the output doesn't depend on a reserve that's below the price" with scenarios {
+  (rival, price, words) = each(
+    ("1,Ann,25", 50, "only bidder"),
+    ("1,Bob,25", 50, "raised to the opening"),
+    ("1,Bob,180", 190, "one increment"),
+    ("1,Bob,295", 300, "their maximum"),
+    ("1,Bob,300", 300, "equal maximums"),
+  )
+
   with_tool(() => {
-    expect run(Sale { bids: bids_csv(["1,Ann,15000E-2", "1,Bob,183"]) })
-      == refused("bids.csv: maximum: {reason}")
-    expect run(Sale { lots: lots_csv(["1,50,1500e-3"]) }) == refused("lots.csv: reserve: {reason}")
-    expect run(Sale { limits: limits_csv(["Ann,4000e-1"]) })
-      == refused("limits.csv: limit: {reason}")
-    expect run(Sale { increments: increments_csv(["0,100e-1"]) })
-      == refused("increments.csv: increment: {reason}")
+    bids = [rival, "1,Ann,300"]
+    expect_alike(with_reserve("", bids), with_reserve("{each(1, price - 1, price)}", bids), words)
   })
 }
 
-test "a heading may wrap onto a year, but can't hide a lot" with scenarios {
-  lots = "lot,opening,reserve,\"Estimate\n2027\",seller,description\n1,50,,300,Cy,Jar\n"
-  increments = "from,increment,\"Revised\n2027\",note\n0,10,,\n"
+test "the output doesn't depend on who lost, or on bids below the runner-up's" with scenarios {
+  (reserve, maximum, words) = each(
+    ("", 25, "raised to the opening"),
+    ("", 180, "one increment"),
+    ("", 295, "their maximum"),
+    ("", 300, "equal maximums"),
+    ("250", 180, "raised to the reserve"),
+    ("400", 180, "unsold"),
+  )
+
   with_tool(() => {
-    expect run(Sale { lots }) == sold_over(183, "Ann")
-    expect run(Sale { increments, lots }) == sold_over(183, "Ann")
-    expect run(Sale { increments, lots: "lot,opening,reserve,\"\n2,50,5000,\"\n1,50,,\n" })
-      == refused("lots.csv: a quoted cell seems to hold other rows, on line 1")
+    expect_alike(
+      with_reserve(reserve, ["1,Ann,300", "1,Bob,{maximum}"]),
+      with_reserve(reserve, ["1,Ann,300", "1,Cy,900", "1,Cy,{maximum}", "1,Di,{each(1, maximum)}"]),
+      words,
+    )
+  })
+}
+
+test "an unsold lot's output doesn't depend on how far short it fell" with scenarios {
+  with_tool(() => {
+    expect_alike(
+      with_reserve("301", ["1,Ann,300"]),
+      with_reserve("9000", ["1,Bob,50"]),
+      "reached the reserve",
+    )
+    expect_alike(
+      with_reserve("", ["1,Ann,49"]),
+      with_reserve("9000", ["1,Bob,1"]),
+      "reached the opening",
+    )
+    expect_alike(with_reserve("", []), with_reserve("9000", []), "no bids")
+  })
+}
+
+test "a refusal doesn't depend on the maximums or the reserve" with scenarios {
+  (bidder, suffix, words) = each(
+    ("ann", "", "looks like"),
+    ("", "", "can't be blank"),
+    ("Bob", ".001", "decimal places"),
+    ("Bob", ",000", "number of cells"),
+  )
+
+  with_tool(() => {
+    expect_alike(
+      with_reserve("250", ["1,Ann,300", "1,{bidder},400{suffix}"]),
+      with_reserve("770", ["1,Ann,880", "1,{bidder},660{suffix}"]),
+      words,
+    )
   })
 }
