@@ -248,6 +248,46 @@ test "a heading may wrap onto a year, but can't hide a lot" with scenarios {
   })
 }
 
+test "the files are checked in a fixed order, and then a statement's name" with scenarios {
+  var sale = Sale { increments: "", lots: "", bids: "", limits: "", either: "" }
+  (usual, option) = (Sale {}, "--statement Cy")
+  with_tool(() => {
+    expect run(sale, option) == refused(`increments.csv: the header has no column "from"`)
+    sale.increments = usual.increments
+    expect run(sale, option) == refused(`lots.csv: the header has no column "lot"`)
+    sale.lots = usual.lots
+    expect run(sale, option) == refused(`bids.csv: the header has no column "lot"`)
+    sale.bids = usual.bids
+    expect run(sale, option) == refused(`limits.csv: the header has no column "bidder"`)
+    sale.limits = limits_csv([])
+    expect run(sale, option) == refused(`either.csv: the header has no column "bidder"`)
+    sale.either = either_csv([])
+    expect run(sale, option) == refused(`--statement: "Cy" has no bid in this sale`)
+  })
+}
+
+test "an empty line is skipped, but a line of spaces is refused" with scenarios {
+  bids = Sale {}.bids
+  with_tool(() => {
+    expect run(Sale { bids: bids.replace("1,Bob", "\n1,Bob") }) == sold_over(183, "Ann")
+    expect run(Sale { bids: bids.replace("1,Bob", "   \n1,Bob") })
+      == refused("bids.csv: a row has a different number of cells than the header, on line 3")
+  })
+}
+
+test "an extra column is ignored, even one called limit, but can't be repeated" with scenarios {
+  bids = csv("lot,bidder,maximum,placed,limit", [
+    "1,Ann,1000,2027-01-05T09:00:00Z,100",
+    "1,Bob,183,2027-01-05T10:00:00Z,",
+  ])
+
+  with_tool(() => {
+    expect run(Sale { bids }) == sold_over(183, "Ann")
+    expect run(Sale { lots: csv("lot,opening,reserve,note,Note", ["1,50,,,"]) })
+      == refused("lots.csv: two columns have the same name, on line 1")
+  })
+}
+
 // ---- Amounts ----
 
 test "a reserve written 1.500 isn't taken for 1.50" with scenarios {
@@ -284,6 +324,26 @@ test "an amount with an exponent settles nothing, and isn't quoted" with scenari
       == refused("limits.csv: limit: {reason}")
     expect run(Sale { increments: increments_csv(["0,100e-1"]) })
       == refused("increments.csv: increment: {reason}")
+  })
+}
+
+test "of two bad amounts in a row, the increment or the opening price is named" with scenarios {
+  reason = "must be a number with at most 2 decimal places, on line 2"
+  with_tool(() => {
+    expect run(Sale { increments: increments_csv(["0.000,10.000"]) })
+      == refused("increments.csv: increment: {reason}")
+    expect run(Sale { lots: lots_csv(["1,50.000,100.000"]) })
+      == refused("lots.csv: opening: {reason}")
+  })
+}
+
+test "a maximum may start with a zero, or be the largest amount, but not a cent more"
+    with scenarios {
+  maximum = each("01000", "92233720368547758.07")
+  with_tool(() => {
+    expect run(Sale { bids: bids_csv(["1,Ann,{maximum}", "1,Bob,183"]) }) == sold_over(183, "Ann")
+    expect run(Sale { bids: bids_csv(["1,Ann,92233720368547758.08", "1,Bob,183"]) })
+      == refused("bids.csv: maximum: must be a number with at most 2 decimal places, on line 2")
   })
 }
 
@@ -367,6 +427,24 @@ test "two clients can't be merged under what a spreadsheet made of their numbers
     expect run(Sale { bids: bids_csv(["1,{name},1000", "1,{name},100", "1,Bob,183"]) })
       == refused("bids.csv: bidder: {reason}, on line 2")
     expect run(Sale { bids: bids_csv(["1,#1017,1000", "1,12E4,183"]) }) == sold_over(183, "#1017")
+  })
+}
+
+test "a name is trimmed in a file, but not after --statement" with scenarios {
+  with_tool(() => {
+    expect run(Sale {}, `--statement "Ann "`)
+      == refused(`--statement: "Ann " looks like "Ann", who has bid in this sale`)
+    expect run(Sale { limits: limits_csv(["Ann ,190"]) }) == printed([
+      "Lot 1: sold to Ann for 190.00 (their maximum, less than an increment of 10.00 above the runner-up's 183.00)",
+    ])
+  })
+}
+
+test "007 and 7 are two bidders, and a name with a direction mark is refused" with scenarios {
+  with_tool(() => {
+    expect run(Sale { bids: bids_csv(["1,007,500", "1,7,1000"]) }) == sold_over(500, "7")
+    expect run(Sale { bids: bids_csv(["1,\u{5d3}\u{5e0}\u{5d4}\u{200f},500", "1,7,1000"]) })
+      == refused("bids.csv: bidder: can't be blank or hold control characters, on line 2")
   })
 }
 
@@ -591,6 +669,22 @@ test "each band's steps count from its own start" with scenarios {
   sale = Sale {
     increments: increments_csv(["0,30", "100,40"]),
     bids: bids_csv(["1,Ann,1000", "1,Bob,{maximum}"]),
+  }
+
+  with_tool(() => {
+    expect run(sale, "--round-up") == printed(["Lot 1: sold to Ann for {words}"])
+  })
+}
+
+test "a band that starts from 101 rounds to odd prices" with scenarios {
+  (band, words) = each(
+    ("101,10", "191.00 (one increment of 10.00 above the runner-up's 180.00, rounded up)"),
+    ("100,10", "190.00 (one increment of 10.00 above the runner-up's 180.00)"),
+  )
+
+  sale = Sale {
+    increments: increments_csv(["0,5", band]),
+    bids: bids_csv(["1,Ann,1000", "1,Bob,180"]),
   }
 
   with_tool(() => {
