@@ -4,12 +4,44 @@ import ./explain { explain }
 import ./helpers { bid }
 import ./increments { Band }
 
-test "each lot is settled from its own bids, in the order that the lots were added" {
+// Each lot opens at 100, and has no bids yet.
+fn listing(names: [Str]) -> BidBook {
   var book = BidBook.new()
-  for lot in ["9", "10", "2"] { book.add_lot(lot, Terms { opening: 100 }) }
+  for lot in names { book.add_lot(lot, Terms { opening: 100 }) }
+  book
+}
+
+// Lists the lots "1" to "3", and adds each bid to its lot.
+fn book_of(bids: [(Str, Bid)]) -> BidBook {
+  var book = listing(["1", "2", "3"])
+  for (lot, bid) in bids { book.add_bid(lot, bid) }
+  book
+}
+
+// Ann alone bids 300 on each lot.
+fn anns_book() -> BidBook {
+  book_of(["1", "2", "3"].map(lot => (lot, bid("Ann", 300, 1))))
+}
+
+fn lots(names: Str) -> Set<Text> { Set.of(names.words().map(name => "{name}")) }
+
+fn tens() -> Increments { Increments.new([Band { from: 0, increment: 10 }]) }
+
+fn BidBook.words(self) -> List<Text> { @results(tens()).map(each => explain(each.outcome)) }
+
+fn BidBook.winners(self) -> Text {
+  @results(tens())
+    .map(each => if each.outcome is :sold(sale) { sale.winner } else { "-" })
+    .join(" ")
+}
+
+// ---- Lots ----
+
+test "each lot is settled from its own bids, in the order that the lots were added" {
+  var book = listing(["9", "10", "2"])
   book.add_bid("2", bid("Ann", 500, 1))
   book.add_bid("9", bid("Ann", 50, 2))  // This is no revision, since it's on another lot.
-  expect book.results(Increments.new([Band { from: 0, increment: 10 }])) == [
+  expect book.results(tens()) == [
     LotResult { lot: "9", outcome: :unsold(:below_opening) },
     LotResult { lot: "10", outcome: :unsold(:no_bids) },
     LotResult {
@@ -20,15 +52,13 @@ test "each lot is settled from its own bids, in the order that the lots were add
 }
 
 test "a lot can't be listed twice, and a bid needs a listed lot" {
-  var book = BidBook.new()
-  book.add_lot("1", Terms { opening: 100 })
+  var book = listing(["1"])
   expect book.add_lot("1", Terms { opening: 5 }) fails :repeated_lot("1")
   expect book.add_bid("2", bid("Ann", 500, 1)) fails :unknown_lot("2")
 }
 
 test "a lot that looks like a listed one is refused, and a bid has to name its lot exactly" {
-  var book = BidBook.new()
-  for lot in ["12A", "12B", "12 A"] { book.add_lot(lot, Terms { opening: 100 }) }
+  var book = listing(["12A", "12B", "12 A"])
   before = copy book
   name = each("12a", "12\u{200b}A", "12A\u{a0}", "12\u{410}", "\u{ff11}2A")
   expect book.add_lot(name, Terms { opening: 5 }) fails :lookalike_lot(_, "12A")
@@ -36,10 +66,10 @@ test "a lot that looks like a listed one is refused, and a bid has to name its l
   expect book == before
 }
 
+// ---- Bidders' names ----
+
 test "a name that looks like another bidder's on that lot is refused, and changes nothing" {
-  var book = BidBook.new()
-  for lot in ["1", "2"] { book.add_lot(lot, Terms { opening: 100 }) }
-  book.add_bid("1", bid("Ann Lee", 300, 1))
+  var book = book_of([("1", bid("Ann Lee", 300, 1))])
   before = copy book
   name = each("Ann  Lee", "Ann Lee\u{200b}", "ann lee")
   expect book.add_bid("1", bid(name, 400, 2)) fails :lookalike_bidder(_, "Ann Lee")
@@ -57,23 +87,54 @@ test "a name in capitals, or typed on another keyboard, can't bid against its ow
     ("Bob \"Rob\" Ng", "Bob “Rob” Ng"),
   )
 
-  var book = BidBook.new()
-  book.add_lot("1", Terms { opening: 100 })
-  book.add_bid("1", bid(name, 300, 1))
+  var book = book_of([("1", bid(name, 300, 1))])
   expect book.add_bid("1", bid(other, 400, 2)) fails :lookalike_bidder(_, _)
 }
 
-// Lists the lots "1" to "3", which open at 100, and adds each bid to its lot.
-fn book_of(bids: [(Str, Bid)]) -> BidBook {
-  var book = BidBook.new()
-  for lot in ["1", "2", "3"] { book.add_lot(lot, Terms { opening: 100 }) }
-  for (lot, bid) in bids { book.add_bid(lot, bid) }
-  book
+// A piece of a name, as each of two keyboards types it.
+table Keystroke | first: Str | second: Str {
+  hooked_s      | "\u{218}"  | "\u{15e}"
+  hooked_t      | "\u{21a}"  | "\u{162}"
+  barred_d      | "\u{110}"  | "\u{d0}"
+  yeh           | "\u{64a}"  | "\u{6cc}"
+  kaf           | "\u{643}"  | "\u{6a9}"
+  letter        | "S"        | "S"
+  space         | " "        | " "
+  dot_below     | "\u{323}"  | "\u{323}"
+  hamza         | "\u{654}"  | "\u{654}"
 }
 
-fn tens() -> Increments { Increments.new([Band { from: 0, increment: 10 }]) }
+test "names that differ only by keyboard are refused wherever lookalikes are" (
+  strokes: List<(Keystroke, Bool)>,
+) {
+  var name = "A", retyped = "A"
+  for (stroke, is_swapped) in strokes {
+    name.add(if is_swapped { stroke.second } else { stroke.first })
+    retyped.add(if is_swapped { stroke.first } else { stroke.second })
+  }
 
-fn BidBook.words(self) -> List<Text> { @results(tens()).map(each => explain(each.outcome)) }
+  cased = each(retyped, unicode.lower(retyped))
+  other = each(unicode.nfc(cased), unicode.nfd(cased))
+  if other == name { return }
+
+  var book = book_of([("1", bid(name, 500, 1)), ("2", bid(name, 500, 1))])
+  expect book.add_bid("1", bid(other, 1000, 2)) fails :lookalike_bidder(_, _)
+
+  var split = copy book
+  split.add_bid("3", bid(other, 1000, 2))
+  expect split.add_limit(name, 50) fails :ambiguous_bidder(_, _)
+  expect split.add_group(name, "a", lots("1 2")) fails :ambiguous_bidder(_, _)
+  expect split.statement(name, tens()) fails :ambiguous_bidder(_, _)
+
+  book.add_group(name, name, lots("1 2"))
+  expect book.add_group(name, other, lots("1 2")) fails :lookalike_group(_, _, _)
+  expect book.add_bid("3", bid(other, 1000, 2)) fails :lookalike_of_instructed(_, _)
+
+  book.add_lot(name, Terms { opening: 100 })
+  expect book.add_lot(other, Terms { opening: 100 }) fails :lookalike_lot(_, _)
+}
+
+// ---- Limits ----
 
 test "a purchase uses up its price, and later bids are cut to what's left or lapse" {
   var book = anns_book()
@@ -127,18 +188,7 @@ test "bids may follow a limit, but not under a name that looks like its bidder's
   expect book.add_limit("Cy", 5) succeeds
 }
 
-// Ann alone bids 300 on each lot.
-fn anns_book() -> BidBook {
-  book_of(["1", "2", "3"].map(lot => (lot, bid("Ann", 300, 1))))
-}
-
-fn lots(names: Str) -> Set<Text> { Set.of(names.words().map(name => "{name}")) }
-
-fn BidBook.winners(self) -> Text {
-  @results(tens())
-    .map(each => if each.outcome is :sold(sale) { sale.winner } else { "-" })
-    .join(" ")
-}
+// ---- Groups ----
 
 test "a purchase makes a bid lapse only if one group holds both lots" {
   var book = anns_book()
@@ -175,47 +225,4 @@ test "a bidder can't get around a group under a name that looks like theirs" {
   var book = book_of([("1", bid("Ann", 300, 1)), ("2", bid("Ann", 300, 1))])
   book.add_group("Ann", "a", lots("1 2"))
   expect book.add_bid("3", bid("ann", 300, 1)) fails :lookalike_of_instructed("ann", "Ann")
-}
-
-// A piece of a name, as each of two keyboards types it.
-table Keystroke | first: Str | second: Str {
-  hooked_s      | "\u{218}"  | "\u{15e}"
-  hooked_t      | "\u{21a}"  | "\u{162}"
-  barred_d      | "\u{110}"  | "\u{d0}"
-  yeh           | "\u{64a}"  | "\u{6cc}"
-  kaf           | "\u{643}"  | "\u{6a9}"
-  letter        | "S"        | "S"
-  space         | " "        | " "
-  dot_below     | "\u{323}"  | "\u{323}"
-  hamza         | "\u{654}"  | "\u{654}"
-}
-
-test "names that differ only by keyboard are refused wherever lookalikes are" (
-  strokes: List<(Keystroke, Bool)>,
-) {
-  var name = "A", retyped = "A"
-  for (stroke, is_swapped) in strokes {
-    name.add(if is_swapped { stroke.second } else { stroke.first })
-    retyped.add(if is_swapped { stroke.first } else { stroke.second })
-  }
-
-  cased = each(retyped, unicode.lower(retyped))
-  other = each(unicode.nfc(cased), unicode.nfd(cased))
-  if other == name { return }
-
-  var book = book_of([("1", bid(name, 500, 1)), ("2", bid(name, 500, 1))])
-  expect book.add_bid("1", bid(other, 1000, 2)) fails :lookalike_bidder(_, _)
-
-  var split = copy book
-  split.add_bid("3", bid(other, 1000, 2))
-  expect split.add_limit(name, 50) fails :ambiguous_bidder(_, _)
-  expect split.add_group(name, "a", lots("1 2")) fails :ambiguous_bidder(_, _)
-  expect split.statement(name, tens()) fails :ambiguous_bidder(_, _)
-
-  book.add_group(name, name, lots("1 2"))
-  expect book.add_group(name, other, lots("1 2")) fails :lookalike_group(_, _, _)
-  expect book.add_bid("3", bid(other, 1000, 2)) fails :lookalike_of_instructed(_, _)
-
-  book.add_lot(name, Terms { opening: 100 })
-  expect book.add_lot(other, Terms { opening: 100 }) fails :lookalike_lot(_, _)
 }
