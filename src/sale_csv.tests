@@ -1,33 +1,14 @@
 import ./explain { explain }
 import ./money { Amount }
+import ./sample_files {
+  bids_refusal, either_refusal, header, increments_refusal, limits_refusal, lots, lots_refusal,
+  noon, not_on_one_line, refusal, with_notes,
+}
 import ./sample_sales { Layout, LotName, SampleSale }
-
-const lots = "lot,opening,reserve\n1,100,\n2,100,300\n"
-const header = "lot,bidder,maximum,placed\n"
-
-const not_on_one_line =
-  "a cell holds a line break (a bid has to be on one line, and so does the header)"
 
 fn results(bids: Str) -> List<Text> {
   book = read_bids(bids, read_lots(lots))
   book.results(read_increments("from,increment\n0,10\n")).map(each => explain(each.outcome))
-}
-
-fn refusal(read: fn() fails Invalid) -> Text {
-  read() catch problem { return problem.message }
-  "accepted"
-}
-
-fn bids_refusal(text: Str) -> Text {
-  refusal(() => { _ = read_bids(text, read_lots(lots)) })
-}
-
-fn lots_refusal(text: Str) -> Text {
-  refusal(() => { _ = read_lots(text) })
-}
-
-fn increments_refusal(text: Str) -> Text {
-  refusal(() => { _ = read_increments(text) })
 }
 
 test "a spreadsheet's export is read by its column names" {
@@ -52,8 +33,6 @@ test "times are compared as instants, to the nanosecond" {
   expect results("{header}1,Ann,150,2027-01-05T09:00:00.000000002Z\n1,Bob,150,{earlier}\n")[0]
     == "sold to Bob for 150.00 (the earliest of equal maximums)"
 }
-
-const noon = "2027-01-05T12:00:00Z"
 
 test "a maximum is never rounded or guessed" {
   maximum = each("1.005", "1.23E+05", "\"1,500\"", "$5", "99999999999999999999")
@@ -130,19 +109,6 @@ test "a name can't be blank or forge a line of the results" {
   expect lots_refusal("lot,opening,reserve\n{name},100,") == "lot: {reason}"
   expect bids_refusal("{header}1,{name},150,{noon}")
     == if name.has('\n') { "{not_on_one_line}, on line 2" } else { "bidder: {reason}" }
-}
-
-// Ann has bid on both lots.
-fn anns_book() -> BidBook {
-  read_bids("{header}1,Ann,300,{noon}\n2,Ann,300,{noon}", read_lots(lots))
-}
-
-fn limits_refusal(text: Str) -> Text {
-  refusal(() => { _ = read_limits(text, anns_book()) })
-}
-
-fn either_refusal(text: Str) -> Text {
-  refusal(() => { _ = read_either(text, anns_book()) })
 }
 
 fn in_quotes(text: Str) -> Text { "\"{text.replace("\"", "\"\"")}\"" }
@@ -301,10 +267,18 @@ test "a blank row above the header is taken for the header, and refused" {
   expect bids_refusal(" , , , \n{header}") == "two columns have the same name, on line 1"
 }
 
-test "stray quotes in an extra column can't swallow a row" {
+test "rows that don't fit together are refused" {
+  expect bids_refusal("{header}1,Ann,150,{noon}\n\n3,Ann,150,{noon}\n")
+    == "there's no lot \"3\" in this sale, on line 4"
+  expect lots_refusal("{lots}1,5,") == "lot \"1\" is listed twice, on line 4"
+  expect increments_refusal("from,increment\n50,5") == "the lowest band must start from 0"
+  expect increments_refusal("from,increment\n0,5\n0,6") == "two bands start from 0.00"
+}
+
+// ---- The bids file's ban on line breaks ----
+
+test "stray quotes in an extra column can't swallow a bid" {
   (open, close) = each(("\"", "\""), ("\"as before, by phone", "the big one, 12\""))
-  end = each("\n", "\r\n")
-  message = "a quoted cell seems to hold other rows, on line 2"
   rows = each(
     ["lot,bidder,maximum,placed,note", "1,Ann,300,{noon},{open}", "1,Bob,400,{noon},{close}"],
     ["lot,bidder,note,maximum,placed", "1,Ann,{open},300,{noon}", "1,Bob,{close},400,{noon}"],
@@ -316,92 +290,32 @@ test "stray quotes in an extra column can't swallow a row" {
     ],
   )
 
-  expect bids_refusal(rows.join(end)) == "{not_on_one_line}, on line 2"
-  expect lots_refusal("lot,opening,reserve,note{end}1,100,,{open}{end}2,100,,{close}") == message
-  expect lots_refusal("lot,note,opening,reserve{end}1,{open},100,{end}2,{close},100,") == message
-  expect lots_refusal("note,lot,opening,reserve{end}{open},1,5,{end},2,5,{end}{close},3,5,")
-    == message
-  expect increments_refusal("from,increment,note{end}0,5,{open}{end}100,10,{close}") == message
+  expect bids_refusal(rows.join(each("\n", "\r\n"))) == "{not_on_one_line}, on line 2"
 }
 
-test "a stray quote can't swallow a row by closing on a line of its own" {
-  message = "a quoted cell seems to hold other rows, on line 2"
+test "a stray quote can't swallow a bid by closing on a line of its own" {
   close = each("\n\"", "the big one\nabout 12\"")
   expect bids_refusal(
     "lot,bidder,maximum,placed,note\n1,Ann,300,{noon},\"\n1,Bob,400,{noon},{close}"
   ) == "{not_on_one_line}, on line 2"
-  expect increments_refusal("from,increment,note\n0,5,\"\n100,50,{close}") == message
 }
 
-test "a stray quote can't give one bidder another's maximum, or one lot another's terms" {
+test "a stray quote can't give one bidder another's maximum" {
   expect bids_refusal(
     "lot,bidder,note,maximum,placed\n1,Ann,\"Phoned\ntwice,300,{noon}\n1,Bob,12\",400,{noon}"
   ) == "{not_on_one_line}, on line 2"
-  expect lots_refusal("lot,note,opening,reserve\n1,\"Blue\nvase,300,900\n2,12\",5,")
-    == "a quoted cell seems to hold other rows, on line 2"
 }
 
-test "a swallowed row is noticed even if it has a slip of its own" {
+test "a swallowed bid is refused for its line break, even if it has a slip of its own" {
   row = each("1,Bob,£400,{noon}", "1,Bob,1,400,{noon}", "1,Ng, Bob,400,{noon}", "1,Bob,400,")
   end = each("\n", "\r")
   expect bids_refusal("lot,bidder,maximum,placed,note\n1,Ann,300,{noon},\"{end}{row},\"")
     == "{not_on_one_line}, on line 2"
-  lot = each("2,£400,", "2,1,400,", "2, Ming,400,", ",400,")
-  expect lots_refusal("lot,opening,reserve,note\n1,300,,\"{end}{lot},\"")
-    == "a quoted cell seems to hold other rows, on line 2"
 }
 
-test "a stray quote in the header can't swallow a row" {
+test "a stray quote in the header can't swallow a bid" {
   row = each("1,Ann,300,{noon},12\"", "1\",Ann,300,{noon},ok")
   expect bids_refusal("lot,bidder,maximum,placed,\"note\n{row}\n") == "{not_on_one_line}, on line 1"
-  expect lots_refusal("lot,opening,reserve,\"note\n{each("1,100,,12\"", "1\",100,,ok")}\n")
-    == "a quoted cell seems to hold other rows, on line 1"
-}
-
-test "a cell of several lines is refused in the header exactly when it is below the header" {
-  (names, row, read) = each(
-    ("lot,opening,reserve", "1,50,", lots_refusal(_)),
-    ("lot,reserve,seller, OPENING,2024,2025,2026", "1,,Cy,50,,,", lots_refusal(_)),
-    ("from,increment,note", "0,10,", increments_refusal(_)),
-    ("Increment,from,2026,note", "10,0,,", increments_refusal(_)),
-  )
-  column = each(0..=4)
-  lines = ["", "Estimate", "2027", "2,50", "50,x", "2,50,,", "a,b,c,d", ",,,,£5,,,,", "a\n,5,,,"]
-  for first in lines {
-    for second in lines {
-      cell = "\"{first}\n{second}\""
-      below = read(with_notes([names, row], column, ["extra", cell], "\n"))
-      expect read(with_notes([names, row], column, [cell, ""], "\n"))
-        == below.replace("line 2", "line 1")
-    }
-  }
-}
-
-test "a header that has swallowed a row is told from a good one, with or without rows below it" {
-  expect lots_refusal("lot,opening,reserve,\"Estimate\n2027\",seller,description") == "accepted"
-  damaged = each(
-    "lot,opening,reserve,\"note\n1\",100,,ok",
-    "lot,\"note,opening,reserve\n1,12\",100,",
-    "\"note,lot,opening,reserve\n\",1,100,5",
-  )
-  expect lots_refusal("{damaged}{each("", "\n2,5,6,")}")
-    == "a quoted cell seems to hold other rows, on line 1"
-}
-
-test "a lot's note, or its heading, may run over several lines" {
-  note = "\"Phoned, twice.\n1 High St, Town, County\nSaid \"\"yes\"\", I think\""
-  expect read_lots("lot,opening,reserve,\"our\nnote\"\n1,100,,{note}\n2,100,300,")
-    == read_lots(lots)
-}
-
-test "commas in a catalog's description don't stop the sale" {
-  expect lots_refusal(
-    each(
-      "lot,opening,reserve,description\n1,100,,\"A Ming vase\nBlue, white, chipped, no lid\"",
-      "lot,description,opening,reserve\n1,\"Vase, blue, 30 cm\nChipped, no lid\",100,",
-      "lot,opening,reserve,\"Seller's\nname\",phone,email\n1,100,,,,",
-    )
-  ) == "accepted"
 }
 
 test "even an address can't run over two lines of the bids file" {
@@ -410,13 +324,20 @@ test "even an address can't run over two lines of the bids file" {
   ) == "{not_on_one_line}, on line 2"
 }
 
-test "rows that don't fit together are refused" {
-  expect bids_refusal("{header}1,Ann,150,{noon}\n\n3,Ann,150,{noon}\n")
-    == "there's no lot \"3\" in this sale, on line 4"
-  expect lots_refusal("{lots}1,5,") == "lot \"1\" is listed twice, on line 4"
-  expect increments_refusal("from,increment\n50,5") == "the lowest band must start from 0"
-  expect increments_refusal("from,increment\n0,5\n0,6") == "two bands start from 0.00"
+test "a bids file is refused on the line where a cell with a line break starts, whatever it holds" (
+  first: Text,
+  second: Text,
+) {
+  lines = ["lot,bidder,maximum,placed,note", "1,Ann,300,{noon},", "1,Bob,400,{noon},"]
+  var rows = lines.map(line => line.split(',').map(cell => "{cell}"))
+  (row, column) = (each(0..3), each(0..5))
+  quoted = "{first}{each("\n", "\r\n", "\r")}{second}".replace("\"", "\"\"")
+  rows[row][column] = "\"{rows[row][column]}{quoted}\""
+  expect bids_refusal("\n{rows.map(cells => cells.join(",")).join("\n")}")
+    == "{not_on_one_line}, on line {row + 2}"
 }
+
+// ---- Damaged files ----
 
 // Splits a line at the commas that are outside quotes.
 fn model_cells(line: Str) -> List<Text> {
@@ -502,19 +423,6 @@ test "no pair of stray quotes loses or alters a bid" {
   }
 }
 
-test "a bids file is refused on the line where a cell with a line break starts, whatever it holds" (
-  first: Text,
-  second: Text,
-) {
-  lines = ["lot,bidder,maximum,placed,note", "1,Ann,300,{noon},", "1,Bob,400,{noon},"]
-  var rows = lines.map(line => line.split(',').map(cell => "{cell}"))
-  (row, column) = (each(0..3), each(0..5))
-  quoted = "{first}{each("\n", "\r\n", "\r")}{second}".replace("\"", "\"\"")
-  rows[row][column] = "\"{rows[row][column]}{quoted}\""
-  expect bids_refusal("\n{rows.map(cells => cells.join(",")).join("\n")}")
-    == "{not_on_one_line}, on line {row + 2}"
-}
-
 // Each file's header and three rows, without notes.
 const plain_bids: List<Text> = [
   "lot,bidder,maximum,placed",
@@ -525,18 +433,6 @@ const plain_bids: List<Text> = [
 
 const plain_lots: List<Text> = ["lot,opening,reserve", "A,100,", "B,5,300", "C,0,"]
 const plain_bands: List<Text> = ["from,increment", "0,5", "100,10", "500,50"]
-
-// Puts a note on each line, just as it's written, as the cell at `column` or else the last.
-fn with_notes(lines: [Text], column: Int, notes: [Str], line_break: Str) -> Text {
-  var text = ""
-  for index, line in lines {
-    var cells = line.split(',').list()
-    cells.insert(min(column, cells.size), notes[index])
-    text.add("{cells.join(",")}\n")
-  }
-
-  text.replace("\n", line_break)
-}
 
 // Expects the notes to make no difference to any file that's read, and names those that are
 // refused.
