@@ -9,7 +9,7 @@ import ./bids { Bid }
 import ./increments { Band, Increments }
 import ./money { Money, PositiveMoney }
 import ./names
-import ./stray_quotes { has_line_break, hides_rows, runs_into_rows }
+import ./stray_quotes { has_line_break, header_hides_rows, row_hides_rows }
 
 // What's wrong with the text, in words for the person who keeps it.
 pub data Invalid { message: Text }
@@ -18,7 +18,6 @@ pub Invalid is Shown {
   fn text(self) -> Text { @message }
 }
 
-const hidden_rows = "a quoted cell seems to hold other rows"
 const too_many_places = "must be a number with at most 2 decimal places"
 const not_in_figures = "must be a plain number with no exponent"
 
@@ -314,13 +313,7 @@ fn read_header<Row: csv.Csv>(text: Str, span: Span) -> csv.Reader fails Invalid 
   }
 
   var reader = csv.named_reader(text, ',') catch e { fail Invalid { message: "{e}" } }
-  match span {
-    :one_line(name) => if has_line_break(reader.names) { fail split_row(reader.line, name) }
-    :many_lines(amount) => if header_hides_rows(reader, amount) {
-      fail invalid_at(reader.line, hidden_rows)
-    }
-  }
-
+  check_line_breaks(reader, :header, span)
   reader.rename_columns(name => column_name(name)) catch e { fail Invalid { message: "{e}" } }
 
   // This also refuses a file with no rows, if it's empty or its only bid was taken for the header.
@@ -334,23 +327,6 @@ fn read_header<Row: csv.Csv>(text: Str, span: Span) -> csv.Reader fails Invalid 
 }
 
 fn column_name(heading: Str) -> Text { heading.trim().lower_ascii() }
-
-fn header_hides_rows(reader: csv.Reader, amount: Str) -> Bool {
-  if reader.names.find_where(name => column_name(name) == amount) is some(amount_at) {
-    if hides_rows(reader.names, amount_at) { return true }
-    if has_fitting_row(reader) { return false }
-  }
-
-  // Stray quotes may have taken in the amount's own heading, or closed in another column. A row
-  // like that would be refused for its size, but here nothing shows what size the header should be.
-  runs_into_rows(reader.names, name => column_name(name) == amount)
-}
-
-// The next row has the header's number of cells.
-fn has_fitting_row(reader: csv.Reader) -> Bool {
-  var ahead = copy reader
-  ahead.next() catch _ { false }  // The real reader reports this when it gets there.
-}
 
 // Returns none at the end of the text. `amounts` names the columns that hold amounts.
 fn next_row<Row: csv.Csv + Owned>(edit reader: csv.Reader, span: Span, amounts: [Str]) -> Row?
@@ -368,14 +344,7 @@ fn next_row<Row: csv.Csv + Owned>(edit reader: csv.Reader, span: Span, amounts: 
   }
 
   if not advance(edit reader) { return none }
-  match span {
-    :one_line(name) => if has_line_break(reader.row) { fail split_row(reader.line, name) }
-    :many_lines(amount) => {
-      amount_at = reader.names.find(amount) else panic("read_header found every column")
-      if hides_rows(reader.row, amount_at) { fail invalid_at(reader.line, hidden_rows) }
-    }
-  }
-
+  check_line_breaks(reader, :row, span)
   row = reader.decode<Row>(csv.RecordOptions { trim_cells: true }) catch e {
     fail Invalid { message: "{e}" }
   }
@@ -411,6 +380,29 @@ fn advance(edit reader: csv.Reader) -> Bool fails Invalid {
   }
 }
 
+type Part = header | row
+
+// Refuses the header, or the row that was just read, if it runs further than its file allows.
+fn check_line_breaks(reader: csv.Reader, part: Part, span: Span) fails Invalid {
+  if not has_line_break(if part is :header { reader.names } else { reader.row }) { return }
+  match span {
+    :one_line(row_name) => {
+      rule = "{row_name} has to be on one line, and so does the header"
+      fail invalid_at(reader.line, "a cell holds a line break ({rule})")
+    }
+    :many_lines(amount) => {
+      hides_rows = match part {
+        :header => header_hides_rows(reader, name => column_name(name) == amount)
+        :row => row_hides_rows(reader, amount)
+      }
+
+      if hides_rows {
+        fail invalid_at(reader.line, "a quoted cell seems to hold other rows")
+      }
+    }
+  }
+}
+
 fn check_amount(reader: csv.Reader, column: Str) fails Invalid {
   claim succeeds == is_plain_amount(reader, column)
 
@@ -435,11 +427,6 @@ fn has_long_fraction(cell: [u8]) -> Bool {
 
 fn invalid_at(line: Int, message: Str) -> Invalid {
   Invalid { message: "{message}, on line {line}" }
-}
-
-fn split_row(line: Int, row_name: Str) -> Invalid {
-  rule = "{row_name} has to be on one line, and so does the header"
-  invalid_at(line, "a cell holds a line break ({rule})")
 }
 
 fn is_printable(name: Str) -> Bool {
