@@ -9,6 +9,7 @@ import ./src/bids
 import ./src/explain as words
 import ./src/increments as bands
 import ./src/instructions
+import ./src/invalid
 import ./src/ledger
 import ./src/money
 import ./src/sale_csv
@@ -41,7 +42,7 @@ pub type StatementLine = statement.StatementLine
 pub type Fate = statement.Fate
 pub type Restriction = ledger.Restriction
 
-pub type Invalid = sale_csv.Invalid
+pub type Invalid = invalid.Invalid
 
 // Settles one lot. `all_bids` may be in any order, and include those that were later revised.
 pub fn settle(terms: Terms, increments: Increments, all_bids: [Bid]) -> Outcome {

@@ -7,7 +7,8 @@ import io
 import system
 import ./bid_book { BidBook }
 import ./explain { explain, explain_statement }
-import ./sale_csv { Invalid }
+import ./invalid { Invalid }
+import ./sale_csv
 
 // Settles auction lots from secret maximum bids.
 data Options {

@@ -3,23 +3,15 @@
 import csv
 import time { Timestamp }
 import unicode
+import ./amounts { check_amount, is_plain_amount }
 import ./auction { Terms }
 import ./bid_book { BidBook }
 import ./bids { Bid }
 import ./increments { Band, Increments }
+import ./invalid { Invalid, invalid_at }
 import ./money { Money, PositiveMoney }
 import ./names
 import ./stray_quotes { has_line_break, header_hides_rows, row_hides_rows }
-
-// What's wrong with the text, in words for the person who keeps it.
-pub data Invalid { message: Text }
-
-pub Invalid is Shown {
-  fn text(self) -> Text { @message }
-}
-
-const too_many_places = "must be a number with at most 2 decimal places"
-const not_in_figures = "must be a plain number with no exponent"
 
 // How far a file's rows, and its header, may run. Over several lines, a row that's hidden by stray
 // quotes can only be guessed at, so that isn't allowed of bids or instructions. The guess goes by
@@ -76,31 +68,6 @@ spec fn unread_rows(reader: csv.Reader) -> List<List<List<u8>>> {
 }
 
 spec fn rows_left(reader: csv.Reader) -> Int { unread_rows(reader).count(is_filled) }
-
-// The cell has a point with three digits after it.
-spec fn has_third_place(cell: [u8]) -> Bool {
-  opaque
-
-  any at in 0..cell.size - 3 {
-    cell[at] == '.'
-      and cell[at + 1].is_digit()
-      and cell[at + 2].is_digit()
-      and cell[at + 3].is_digit()
-  }
-}
-
-// The cell has only digits, points, signs, spaces and tabs, and so no letter of any script.
-spec fn is_in_figures(cell: [u8]) -> Bool {
-  opaque
-
-  every byte in cell { byte is '0'..='9' | '.' | '+' | '-' | ' ' | '\t' }
-}
-
-spec fn is_plain_amount(reader: csv.Reader, column: Str) -> Bool {
-  opaque
-
-  reader.get(column) is some(cell) and is_in_figures(cell) and not has_third_place(cell)
-}
 
 // The name has a character that Unicode counts as a letter or a number.
 spec fn is_spelled_out(name: Str) -> Bool {
@@ -349,8 +316,6 @@ fn next_row<Row: csv.Csv + Owned>(edit reader: csv.Reader, span: Span, amounts: 
     fail Invalid { message: "{e}" }
   }
 
-  // Decoding allows zeros past the second place, but whoever wrote 1.500 may have meant 1500. It
-  // also allows a negative exponent.
   for column in amounts { check_amount(reader, column) }
 
   row
@@ -401,32 +366,6 @@ fn check_line_breaks(reader: csv.Reader, part: Part, span: Span) fails Invalid {
       }
     }
   }
-}
-
-fn check_amount(reader: csv.Reader, column: Str) fails Invalid {
-  claim succeeds == is_plain_amount(reader, column)
-
-  cell = reader.get(column) else panic("read_header found every column")
-  if has_long_fraction(cell) { fail invalid_at(reader.line, "{column}: {too_many_places}") }
-  if not cell.bytes.all(byte => byte.is_digit() or byte is '.' | '+' | '-' | ' ' | '\t') {
-    fail invalid_at(reader.line, "{column}: {not_in_figures}")
-  }
-}
-
-fn has_long_fraction(cell: [u8]) -> Bool {
-  claim result == has_third_place(cell)
-
-  for at, byte in cell {
-    if byte == '.' and cell.slice(at + 1, at + 4) is some(next) and next.all(c => c.is_digit()) {
-      return true
-    }
-  }
-
-  false
-}
-
-fn invalid_at(line: Int, message: Str) -> Invalid {
-  Invalid { message: "{message}, on line {line}" }
 }
 
 fn is_printable(name: Str) -> Bool {

@@ -34,70 +34,6 @@ test "times are compared as instants, to the nanosecond" {
     == "sold to Bob for 150.00 (the earliest of equal maximums)"
 }
 
-test "a maximum is never rounded or guessed" {
-  maximum = each("1.005", "1.23E+05", "\"1,500\"", "$5", "99999999999999999999")
-  expect bids_refusal("{header}1,Ann,{maximum},{noon}")
-    == "maximum: must be a number with at most 2 decimal places, on line 2"
-}
-
-type Digit = Int where 0 <= it <= 9
-
-test "an amount in any column is accepted exactly when it has at most two digits after its point" (
-  whole: u16,
-  digits: List<Digit>,
-) {
-  fraction =
-    digits.first_items(each(0..=2)).map(digit => "{digit}").join("") + "0".repeat(each(0..=4))
-  number = "{Int(whole) + 1}.{fraction}"
-  cell = each(number, " +{number}\t", "\"{number}\"")
-
-  // Only amounts are held to this, and not names, notes or times.
-  rest = "1.500,2027-01-05T12:00:00.000Z,1.500"
-  for (column, answer) in [
-    ("from", increments_refusal("from,increment\n0,5\n{cell},10")),
-    ("increment", increments_refusal("from,increment\n0,5\n100,{cell}")),
-    ("opening", lots_refusal("lot,opening,reserve\n1,5,\n1.500,{cell},")),
-    ("reserve", lots_refusal("LOT,OPENING, RESERVE\n1,5,\n1.500,5,{cell}")),
-    ("maximum", bids_refusal("lot,maximum,bidder,placed,note\n1,5,{rest}\n1,{cell},{rest}")),
-  ] {
-    too_fine = "{column}: must be a number with at most 2 decimal places, on line 3"
-    expect answer == if fraction.size <= 2 { "accepted" } else { too_fine }
-  }
-}
-
-test "an amount in any column is refused if it has an exponent" (digit: Digit) {
-  number = "{digit + 1}{each("000", "000.", "000.00")}"
-  for exponent in ["", "e0", "e-0", "e1", "E+2", "e-1", "E-3", "e-002"] {
-    cell = "{number}{exponent}"
-    for (column, answer) in [
-      ("from", increments_refusal("from,increment\n{cell},10\n0,5")),
-      ("increment", increments_refusal("from,increment\n0,{cell}")),
-      ("opening", lots_refusal("lot,opening,reserve\n1e-1,{cell},")),
-      ("reserve", lots_refusal("lot,opening,reserve\n1e-1,5,{cell}")),
-      ("maximum", bids_refusal("{header}1,1e-1,{cell},{noon}")),
-      ("limit", limits_refusal("bidder,limit\nAnn,{cell}")),
-    ] {
-      // The CSV library refuses the exponents that have no minus sign, in its own words.
-      kind = if exponent.has('-') {
-        "a plain number with no exponent"
-      } else {
-        "a number with at most 2 decimal places"
-      }
-
-      expect answer
-        == if exponent == "" { "accepted" } else { "{column}: must be {kind}, on line 2" }
-    }
-  }
-}
-
-test "amounts have to be in range" {
-  expect bids_refusal("{header}1,Ann,{each(0, -5)},{noon}")
-    == "maximum: must be more than 0, on line 2"
-  expect lots_refusal("lot,opening,reserve\n1,-1,") == "opening: can't be negative, on line 2"
-  expect lots_refusal("lot,opening,reserve\n1,5,-1") == "reserve: can't be negative, on line 2"
-  expect increments_refusal("from,increment\n0,0") == "increment: must be more than 0, on line 2"
-}
-
 test "a time needs its zone" {
   expect bids_refusal("{header}1,Ann,150,2027-01-05T12:00:00")
     == "placed: must be a date and time, such as 2026-01-02T03:04:05Z, on line 2"

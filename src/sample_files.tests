@@ -1,6 +1,7 @@
 // A small sale's files, and what the readers say of a file that's put in place of one of them.
 import ./bid_book { BidBook }
-import ./sale_csv { Invalid, read_bids, read_either, read_increments, read_limits, read_lots }
+import ./invalid { Invalid }
+import ./sale_csv { read_bids, read_either, read_increments, read_limits, read_lots }
 
 pub const lots = "lot,opening,reserve\n1,100,\n2,100,300\n"
 pub const header = "lot,bidder,maximum,placed\n"
