@@ -8,8 +8,8 @@ import ./instructions { InstructionProblem, Instructions }
 import ./ledger {
   Ledger, LotResult, cents_spent, is_bought, is_due, keeps_groups, ruling, spending_only_grows,
 }
+import ./lookalikes { appearance, is_lookalike }
 import ./money { Money }
-import ./names { appearance }
 import ./roster { Roster }
 import ./statement { Fate, Statement, StatementLine, cents_charged }
 
@@ -66,10 +66,6 @@ pub type BidBook {
   }
 
 data Lot { terms: Terms, bids: List<Bid> = [] }
-
-pub spec fn is_lookalike(name: Text, other: Text) -> Bool {
-  name != other and appearance(name) == appearance(other)
-}
 
 pub type LotProblem =
   | repeated_lot(Text)

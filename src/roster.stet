@@ -1,7 +1,6 @@
 // The names of everyone who has bid, on any lot of a sale.
-import ./bid_book { is_lookalike }
 import ./instructions { InstructionProblem }
-import ./names { appearance }
+import ./lookalikes { appearance, is_lookalike }
 
 pub type Roster { by_appearance: Map<Text, Set<Text>> }
   claim every key, spellings in @by_appearance {

@@ -1,0 +1,119 @@
+// Finds names that a reader could take for the same person's, lot's or group's.
+import unicode
+
+// Turkish pairs i with İ and ı with I, and other languages pair i with I. So all four look alike.
+const dot_above: Char = '\u{307}'
+
+const comma_below: Char = '\u{326}'
+const cedilla: Char = '\u{327}'
+
+pub spec fn is_lookalike(name: Text, other: Text) -> Bool {
+  name != other and appearance(name) == appearance(other)
+}
+
+// Returns the same key for names that differ only in case, spacing, invisible characters or the
+// form of a character. Accents and word breaks still count.
+pub fn appearance(name: Str) -> Text {
+  // Most names need only this, which is quicker.
+  if name.bytes.all(byte => ' ' <= byte <= '~' and byte != '`') and not name.contains("  ") {
+    return name.trim().lower_ascii()
+  }
+
+  // NFKD undoes styling, such as ligatures and full-width letters, and splits off the accents.
+  var key = "", is_after_space = false
+  for c in unicode.fold_full(unicode.nfkd(visible(name))).chars {
+    if is_gap(c) {
+      is_after_space = true
+    } else if not (c == dot_above and key.ends_with("i")) {
+      if is_after_space and not key.is_empty() { key.push(' ') }
+      key.push_char(plain_mark(c) else keyboard_twin(c) else latin_twin(c))
+      is_after_space = false
+    }
+  }
+
+  if key.chars.any(c => is_hook(c)) { with_commas_below(key) } else { key }
+}
+
+fn is_hook(c: Char) -> Bool { c == comma_below or c == cedilla }
+
+// Some Romanian keyboards put a comma below s and t, and others a cedilla. This makes either one a
+// comma, and puts it before the letter's other accents, since NFKD sorts the two differently.
+fn with_commas_below(key: Str) -> Text {
+  var text = "", accents = "", is_on_s_or_t = false
+  for c in key.chars {
+    if unicode.category(c) is not (:nonspacing_mark | :spacing_mark) {
+      text.add(replace(edit accents, ""))
+      text.push_char(c)
+      is_on_s_or_t = c is 's' | 't'
+    } else if is_on_s_or_t and is_hook(c) {
+      text.push_char(comma_below)
+    } else {
+      accents.push_char(c)
+    }
+  }
+
+  text + accents
+}
+
+// This comes before NFKD, which can't sort accents past an invisible character, and would turn an
+// acute that's typed as an apostrophe into a space and an accent.
+fn visible(name: Str) -> Text {
+  var text = ""
+  for c in name.chars {
+    if c is '\u{b4}' | '\u{384}' | '\u{1ffd}' {
+      text.push('\'')
+    } else if not is_invisible(c) {
+      text.push_char(c)
+    }
+  }
+
+  text
+}
+
+// The empty Braille pattern isn't whitespace to Unicode, but it looks like a space.
+internal fn is_gap(c: Char) -> Bool { c.is_space() or c == '\u{2800}' }
+
+internal fn is_invisible(c: Char) -> Bool { c > '\u{7f}' and unicode.is_default_ignorable(c) }
+
+// Gives the ASCII character for an apostrophe, a quotation mark or a dash in another style.
+fn plain_mark(c: Char) -> Char? {
+  match c {
+    '`' | '\u{2b9}' | '\u{2bb}'..='\u{2bd}' | '\u{2032}' | '\u{a78c}' => '\''
+    '\u{2018}'..='\u{201b}' | '\u{2039}' | '\u{203a}' => '\''
+    '\u{201c}'..='\u{201f}' | '\u{ab}' | '\u{bb}' | '\u{2e42}' => '"'
+    '\u{300c}'..='\u{300f}' | '\u{301d}'..='\u{301f}' => '"'
+    '\u{2043}' | '\u{2053}' | '\u{2212}' => '-'
+    else => if unicode.category(c) is :dash_punctuation { '-' } else { none }
+  }
+}
+
+// Gives one letter for a pair that different keyboards type for the same name.
+table keyboard_twin(c: Char) -> Char? {
+  '\u{f0}'  => '\u{111}'  // Eth and d with a stroke, whose capitals look the same.
+  '\u{6cc}' => '\u{64a}'  // The Persian and the Arabic yeh.
+  '\u{6a9}' => '\u{643}'  // The Persian and the Arabic kaf.
+  else      => none
+}
+
+// Gives the ASCII letter for a dotless i, or for a Cyrillic or Greek letter that looks like a Latin
+// one. Case has been dropped by now, so it's enough that the capitals do.
+table latin_twin(c: Char) -> Char {
+  '\u{430}' or '\u{3b1}'              => 'a'
+  '\u{432}' or '\u{3b2}'              => 'b'
+  '\u{441}'                           => 'c'
+  '\u{435}' or '\u{3b5}'              => 'e'
+  '\u{43d}' or '\u{3b7}'              => 'h'
+  '\u{456}' or '\u{3b9}' or '\u{131}' => 'i'
+  '\u{458}'                           => 'j'
+  '\u{43a}' or '\u{3ba}'              => 'k'
+  '\u{43c}' or '\u{3bc}'              => 'm'
+  '\u{3bd}'                           => 'n'
+  '\u{43e}' or '\u{3bf}'              => 'o'
+  '\u{440}' or '\u{3c1}'              => 'p'
+  '\u{455}'                           => 's'
+  '\u{442}' or '\u{3c4}'              => 't'
+  '\u{445}' or '\u{3c7}'              => 'x'
+  '\u{443}' or '\u{3c5}'              => 'y'
+  '\u{3b6}'                           => 'z'
+  else                                => c
+}
