@@ -2,7 +2,6 @@
 // a lot to the wrong person.
 import csv
 import time { Timestamp }
-import unicode
 import ./amounts { check_amount, is_plain_amount }
 import ./auction { Terms }
 import ./bid_book { BidBook }
@@ -10,7 +9,7 @@ import ./bids { Bid }
 import ./increments { Band, Increments }
 import ./invalid { Invalid, invalid_at }
 import ./money { Money, PositiveMoney }
-import ./names
+import ./names { has_alphanumeric }
 import ./stray_quotes { has_line_break, header_hides_rows, row_hides_rows }
 
 // How far a file's rows, and its header, may run. Over several lines, a row that's hidden by stray
@@ -18,21 +17,11 @@ import ./stray_quotes { has_line_break, header_hides_rows, row_hides_rows }
 // `amount`, a column that no row may leave empty.
 type Span = one_line(row_name: Str) | many_lines(amount: Str)
 
-// Names are printed in the results, where a line break could forge another lot's result.
-type Name = Text where is_printable(it), "can't be blank or hold control characters"
-
-// A sign such as a ditto mark stands for another row's bidder or group, and isn't a new one.
-type SpelledName = Name where names.has_letter_or_digit(it), "must have a letter or a digit"
-
-// Two clients whose numbers a spreadsheet has turned into the same text would be taken for one.
-type Bidder = SpelledName
-  where not names.is_rewritten(it), "can't be a spreadsheet's shortened number or error code"
-
 data BandRow { from: Money, increment: PositiveMoney }
-data LotRow { lot: Name, opening: Money, reserve: Money? }
-data BidRow { lot: Name, bidder: Bidder, maximum: PositiveMoney, placed: Timestamp }
-data LimitRow { bidder: Bidder, limit: Money }
-data EitherRow { bidder: Bidder, group: SpelledName, lot: Name }
+data LotRow { lot: names.Lot, opening: Money, reserve: Money? }
+data BidRow { lot: names.Lot, bidder: names.Bidder, maximum: PositiveMoney, placed: Timestamp }
+data LimitRow { bidder: names.Bidder, limit: Money }
+data EitherRow { bidder: names.Bidder, group: names.Group, lot: names.Lot }
 
 BandRow is csv.Csv
 LotRow is csv.Csv
@@ -68,14 +57,6 @@ spec fn unread_rows(reader: csv.Reader) -> List<List<List<u8>>> {
 }
 
 spec fn rows_left(reader: csv.Reader) -> Int { unread_rows(reader).count(is_filled) }
-
-// The name has a character that Unicode counts as a letter or a number.
-spec fn is_spelled_out(name: Str) -> Bool {
-  name.chars.any(c => {
-    unicode.category(c) is :uppercase_letter | :lowercase_letter | :titlecase_letter
-      | :modifier_letter | :other_letter | :decimal_number | :letter_number | :other_number
-  })
-}
 
 // The columns are from and increment.
 pub fn read_increments(text: Str) -> Increments fails Invalid {
@@ -165,7 +146,7 @@ pub fn read_bids(text: Str, take book: BidBook) -> BidBook fails Invalid {
   }
 
   // Every bidder's name has a letter or a digit.
-  claim every csv.Reader.decode<BidRow> returned row { is_spelled_out(row.bidder) }
+  claim every csv.Reader.decode<BidRow> returned row { has_alphanumeric(row.bidder) }
 
   span = Span.one_line("a bid")
   var reader = read_header<BidRow>(text, span)
@@ -200,7 +181,7 @@ pub fn read_limits(text: Str, take book: BidBook) -> BidBook fails Invalid {
   }
 
   // Every bidder's name has a letter or a digit.
-  claim every csv.Reader.decode<LimitRow> returned row { is_spelled_out(row.bidder) }
+  claim every csv.Reader.decode<LimitRow> returned row { has_alphanumeric(row.bidder) }
 
   span = Span.one_line("a limit")
   var reader = read_header<LimitRow>(text, span)
@@ -229,7 +210,7 @@ pub fn read_either(text: Str, take book: BidBook) -> BidBook fails Invalid {
 
   // Every bidder's and group's name has a letter or a digit.
   claim every csv.Reader.decode<EitherRow> returned row {
-    is_spelled_out(row.bidder) and is_spelled_out(row.group)
+    has_alphanumeric(row.bidder) and has_alphanumeric(row.group)
   }
 
   span = Span.one_line("an either/or row")
@@ -366,8 +347,4 @@ fn check_line_breaks(reader: csv.Reader, part: Part, span: Span) fails Invalid {
       }
     }
   }
-}
-
-fn is_printable(name: Str) -> Bool {
-  not names.is_blank(name) and not name.chars.any(c => c.is_unsafe_to_print())
 }
