@@ -11,19 +11,22 @@ import ./ledger {
 import ./lookalikes { appearance, is_lookalike }
 import ./money { Money }
 import ./roster { Roster }
+import ./spellings { Spelling, Spellings, WholeSale, whole_sale }
 import ./statement { Fate, Statement, StatementLine, cents_charged }
 
 // The bids are secret, so other modules can only add to them and ask for the results.
 pub type BidBook {
   lots: Map<Text, Lot>,
-  lot_spellings: Map<Text, Text> = Map(),      // Each lot's name, by its appearance.
-  spellings: Map<(Text, Text), Text> = Map(),  // Each bidder's name, by its lot and its appearance.
   instructions: Instructions = Instructions {},
-  instructed: Map<Text, Text> = Map(),  // Each name that has an instruction, by its appearance.
-  // Each group's name, by its bidder and its appearance.
-  group_spellings: Map<(Text, Text), Text> = Map(),
 
-  // This is only kept from the first instruction on, since it slows a sale down by a third.
+  // These find the name that a new one looks like. A bidder's is within each lot that they've bid
+  // on, and a group's is within its bidder. An instructed bidder has a limit or a group.
+  lot_names: Spellings<WholeSale> = Spellings.new(),
+  bidder_names: Spellings<Text> = Spellings.new(),
+  group_names: Spellings<Text> = Spellings.new(),
+  instructed_names: Spellings<WholeSale> = Spellings.new(),
+
+  // This only saves time. It isn't kept until the first instruction, since it slows every bid down.
   roster: Roster? = none,
 }
   // No two lots look alike, so no item is sold twice under two spellings.
@@ -31,8 +34,8 @@ pub type BidBook {
     every other, _ in @lots { not is_lookalike(lot, other) }
   }
 
-  claim every lot, _ in @lots { @lot_spellings.get(appearance(lot)) == lot }
-  claim every key, lot in @lot_spellings { key == appearance(lot) and @lots.has(lot) }
+  claim every lot, _ in @lots { @lot_names.like(lot, whole_sale) == lot }
+  claim every _, lot in @lot_names.names { @lots.has(lot) }
 
   // Two bids on a lot whose names look the same are one bidder's, so they never compete.
   claim every _, entry in @lots {
@@ -42,13 +45,11 @@ pub type BidBook {
   }
 
   claim every lot, entry in @lots {
-    every bid in entry.bids { @spellings.get((lot, appearance(bid.bidder))) == bid.bidder }
+    every bid in entry.bids { @bidder_names.like(bid.bidder, lot) == bid.bidder }
   }
 
-  claim every key, name in @spellings {
-    key.1 == appearance(name)
-      and @lots.get(key.0) is some(entry)
-      and entry.bids.any(bid => bid.bidder == name)
+  claim every key, name in @bidder_names.names {
+    @lots.get(key.0) is some(entry) and entry.bids.any(bid => bid.bidder == name)
   }
 
   // An instruction reaches all of its bidder's bids, since nobody has bid under a lookalike name.
@@ -57,13 +58,13 @@ pub type BidBook {
     @is_unmistakable(key.0) and @has_bid_on(key.0, key.1)
   }
 
-  // `instructed` and `roster` agree with the instructions and the bids.
-  claim every key, name in @instructed { key == appearance(name) and @instructions.binds(name) }
-  claim every bidder, _ in @instructions.limits { @instructed.get(appearance(bidder)) == bidder }
-  claim every key, _ in @instructions.groups { @instructed.get(appearance(key.0)) == key.0 }
-  claim if @roster is some(roster) {
-    every name: Text { roster.has(name) == @has_bidder(name) }
+  // `instructed_names` and `roster` agree with the instructions and the bids.
+  claim every _, name in @instructed_names.names { @instructions.binds(name) }
+  claim every bidder, _ in @instructions.limits {
+    @instructed_names.like(bidder, whole_sale) == bidder
   }
+  claim every key, _ in @instructions.groups { @instructed_names.like(key.0, whole_sale) == key.0 }
+  claim if @roster is some(roster) { roster.agrees_with(@bidder_names) }
 
 data Lot { terms: Terms, bids: List<Bid> = [] }
 
@@ -101,9 +102,7 @@ pub spec fn BidBook.has_bid_on(self, bidder: Text, lot: Text) -> Bool {
   @lots.get(lot) is some(entry) and entry.bids.any(bid => bid.bidder == bidder)
 }
 
-pub spec fn BidBook.has_bidder(self, bidder: Text) -> Bool {
-  any _, name in @spellings { name == bidder }
-}
+pub spec fn BidBook.has_bidder(self, bidder: Text) -> Bool { @bidder_names.has_anywhere(bidder) }
 
 pub spec fn BidBook.limit_count(self) -> Int { @instructions.limits.size }
 pub spec fn BidBook.limit_of(self, bidder: Text) -> Money? { @instructions.limits.get(bidder) }
@@ -114,7 +113,7 @@ pub spec fn BidBook.group_holds(self, bidder: Text, group: Text, lot: Text) -> B
 
 // The name has bid under exactly this spelling, and no name that looks like it has.
 pub spec fn BidBook.is_unmistakable(self, bidder: Text) -> Bool {
-  @has_bidder(bidder) and every _, name in @spellings { not is_lookalike(bidder, name) }
+  @has_bidder(bidder) and every _, name in @bidder_names.names { not is_lookalike(bidder, name) }
 }
 
 pub spec fn BidBook.has_lot(self, lot: Text, terms: Terms) -> Bool {
@@ -131,11 +130,11 @@ pub spec fn BidBook.extends(self, earlier: BidBook) -> Bool {
 // Only the roster may differ, and that only saves time.
 spec fn BidBook.is_unchanged_from(self, earlier: BidBook) -> Bool {
   identical(@lots, earlier.lots)
-    and identical(@lot_spellings, earlier.lot_spellings)
-    and identical(@spellings, earlier.spellings)
     and identical(@instructions, earlier.instructions)
-    and identical(@instructed, earlier.instructed)
-    and identical(@group_spellings, earlier.group_spellings)
+    and identical(@lot_names, earlier.lot_names)
+    and identical(@bidder_names, earlier.bidder_names)
+    and identical(@group_names, earlier.group_names)
+    and identical(@instructed_names, earlier.instructed_names)
 }
 
 pub fn BidBook.new() -> BidBook {
@@ -156,8 +155,10 @@ pub fn BidBook.add_lot(edit self, lot: Str, terms: Terms) fails LotProblem {
   claim identical(@instructions, old @instructions)
 
   if @lots.has(lot) { fail :repeated_lot(lot) }
-  spelling = @lot_spellings.get_or_insert(appearance(lot), lot)
-  if spelling != lot { fail :lookalike_lot(lot, spelling) }
+  if @lot_names.add(Spelling(lot), within: whole_sale) is some(earlier) {
+    fail :lookalike_lot(lot, earlier)
+  }
+
   @lots[lot] = Lot { terms }
 }
 
@@ -187,15 +188,17 @@ pub fn BidBook.add_bid(edit self, lot: Str, take bid: Bid) fails LotProblem {
   edit entry = @lots.get(lot) else fail :unknown_lot(lot)
 
   // If Ann has a limit, she mustn't get around it as ann.
-  key = appearance(bid.bidder)
-  if @instructed.get(key) is some(name) and name != bid.bidder {
+  spelling = Spelling(bid.bidder)
+  if @instructed_names.find(spelling, within: whole_sale) is some(name) and name != bid.bidder {
     fail :lookalike_of_instructed(bid.bidder, name)
   }
 
   // If Ann and ann are one person, she'd bid against herself. If they're two, merging them would
   // lose a bid. Only the house can tell.
-  spelling = @spellings.get_or_insert((lot, key), bid.bidder)
-  if spelling != bid.bidder { fail :lookalike_bidder(bid.bidder, spelling) }
+  if @bidder_names.add(spelling, within: lot) is some(earlier) {
+    fail :lookalike_bidder(bid.bidder, earlier)
+  }
+
   if edit @roster is some(roster) { roster.add(bid.bidder) }
   entry.bids.push(bid)
 }
@@ -215,10 +218,12 @@ pub fn BidBook.add_limit(edit self, bidder: Str, limit: Money) fails Instruction
 
   claim identical(@lots, old @lots) and identical(@instructions.groups, old @instructions.groups)
 
-  @check_bidder(bidder)
+  spelling = Spelling(bidder)
+  @keep_roster()
+  @check_bidder(spelling)
   if @instructions.limits.has(bidder) { fail :repeated_limit(bidder) }
   @instructions.limits[bidder] = limit
-  @instructed[appearance(bidder)] = bidder
+  _ = @instructed_names.add(spelling, within: whole_sale)
 }
 
 // Lets a bidder buy at most one of `lots`. They have to have a bid on each already.
@@ -228,7 +233,7 @@ pub fn BidBook.add_group(edit self, bidder: Str, group: Str, lots: Set<Text>)
     == ((old self).is_unmistakable(bidder)
       and lots.size >= 2
       and every lot in lots { (old self).has_bid_on(bidder, lot) }
-      and not (old @group_spellings).has((bidder, appearance(group))))
+      and (old @group_names).like(group, bidder) is none)
   claim if fails { @is_unchanged_from(old self) }
   claim if succeeds {
     @instructions.adds_group_to(old @instructions, bidder, group, lots)
@@ -236,19 +241,13 @@ pub fn BidBook.add_group(edit self, bidder: Str, group: Str, lots: Set<Text>)
 
   claim identical(@lots, old @lots) and identical(@instructions.limits, old @instructions.limits)
 
-  for lot in lots {
-    invariant @is_unchanged_from(old self)
-    invariant every seen in lots {
-      _rest.has(seen)
-        or ((old self).is_unmistakable(bidder) and (old self).has_bid_on(bidder, seen))
-    }
-
-    @check_bid(bidder, lot)
-  }
+  spelling = Spelling(bidder)
+  @keep_roster()
+  for lot in lots { @check_bid(spelling, lot) }
 
   // If clocks and Clocks were meant as one group, the bidder could buy a lot of each.
-  key: (Text, Text) = (bidder, appearance(group))
-  if @group_spellings.get(key) is some(earlier) {
+  group_spelling = Spelling(group)
+  if @group_names.find(group_spelling, within: bidder) is some(earlier) {
     if earlier == group { fail :repeated_group(bidder, group) }
     fail :lookalike_group(bidder, group, earlier)
   }
@@ -264,33 +263,34 @@ pub fn BidBook.add_group(edit self, bidder: Str, group: Str, lots: Set<Text>)
     if (old @instructions).binds(name) { @instructions.binds(name) }
   }
 
-  @group_spellings[key] = group
-  @instructed[appearance(bidder)] = bidder
+  _ = @group_names.add(group_spelling, within: bidder)
+  _ = @instructed_names.add(spelling, within: whole_sale)
+}
+
+// Call this before checking many names, since each check otherwise goes through all of the bidders.
+internal fn BidBook.keep_roster(edit self) {
+  claim @is_unchanged_from(old self)
+
+  if @roster is none { @roster = Roster.of(@bidder_names) }
 }
 
 // Refuses a lot that can't be in one of this bidder's groups.
-internal fn BidBook.check_bid(edit self, bidder: Str, lot: Str) fails InstructionProblem {
-  claim succeeds == ((old self).is_unmistakable(bidder) and (old self).has_bid_on(bidder, lot))
-  claim @is_unchanged_from(old self)
+internal fn BidBook.check_bid(self, bidder: Spelling, lot: Str) fails InstructionProblem {
+  claim succeeds == (@is_unmistakable(bidder.name) and @has_bid_on(bidder.name, lot))
 
   @check_bidder(bidder)
-  if not @spellings.has((lot, appearance(bidder))) { fail :no_bid_on_lot(bidder, lot) }
+  if @bidder_names.find(bidder, within: lot) is none { fail :no_bid_on_lot(bidder.name, lot) }
 }
 
-fn BidBook.check_bidder(edit self, bidder: Str) fails InstructionProblem {
-  claim succeeds == (old self).is_unmistakable(bidder)
-  claim @is_unchanged_from(old self)
+// Refuses a name that can't be given a limit, a group or a statement.
+fn BidBook.check_bidder(self, bidder: Spelling) fails InstructionProblem {
+  claim succeeds == @is_unmistakable(bidder.name)
 
-  if @roster is none { @roster = @new_roster() }
-  if @roster is some(roster) { roster.check(bidder) }
-}
-
-fn BidBook.new_roster(self) -> Roster {
-  claim every name: Text { result.has(name) == @has_bidder(name) }
-
-  var roster = Roster.new()
-  for _, name in @spellings { roster.add(name) }
-  roster
+  if @roster is some(roster) {
+    roster.check(bidder)
+  } else {
+    Roster.of(@bidder_names).check(bidder)
+  }
 }
 
 // Returns a result for each lot, in the order that the lots were added.
@@ -383,7 +383,7 @@ pub fn BidBook.statement(self, bidder: Str, increments: Increments) -> Statement
     cents_charged(result.lines) == cents_spent(@results(increments), bidder)
   }
 
-  if @roster is some(roster) { roster.check(bidder) } else { @new_roster().check(bidder) }
+  @check_bidder(Spelling(bidder))
 
   // The results don't say whose bids were cut or lapsed, so a second ledger goes over them.
   var ledger = Ledger.new(@instructions), lines = List<StatementLine>()

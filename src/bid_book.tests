@@ -171,6 +171,19 @@ test "a limit needs a name that has bid, and that looks like no other in the sal
   expect book.add_limit("Bob", each(5, 6)) fails :repeated_limit("Bob")
 }
 
+test "of several lookalikes, a refusal names the first to bid, on whatever lot" {
+  var book = book_of([("3", bid("Bob", 5, 1))])
+  if each(false, true) { book.add_limit("Bob", 5) }  // From here on, the book keeps a roster.
+  for (lot, name) in [("3", "Ann"), ("2", "ann"), ("1", "ANN")] {
+    book.add_bid(lot, bid(name, 5, 1))
+  }
+
+  (name, other) = each(("Ann", "ann"), ("ann", "Ann"), ("ANN", "Ann"), ("aNN", "Ann"))
+  problem = InstructionProblem.ambiguous_bidder(name, other)
+  expect book.statement(name, tens()) fails found and found == problem
+  expect book.add_limit(name, 5) fails found and found == problem
+}
+
 test "bids may follow a limit, but not under a name that looks like its bidder's" {
   var book = book_of([("1", bid("Ann", 300, 1))])
   book.add_limit("Ann", 100)

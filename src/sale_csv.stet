@@ -13,6 +13,7 @@ import ./names { has_alphanumeric }
 import ./rows {
   FileRow, all_rows, is_one_line, next_row, read_header, row_count, rows_left, unread_rows,
 }
+import ./spellings { Spelling }
 
 // Each file is described by the type of its rows, whose fields are its columns.
 data BandRow { from: Money, increment: PositiveMoney }
@@ -214,7 +215,10 @@ pub fn read_either(text: Str, take book: BidBook) -> BidBook fails Invalid {
     }
 
     // add_group checks this too, but only here is the row's line known.
-    book.check_bid(row.bidder, row.lot) catch problem { fail invalid_at(reader.line, "{problem}") }
+    book.keep_roster()
+    book.check_bid(Spelling(row.bidder), row.lot) catch problem {
+      fail invalid_at(reader.line, "{problem}")
+    }
 
     edit rows = groups.get_or_insert((row.bidder, row.group), GroupRows { first_line: reader.line })
     if not rows.lots.add(row.lot) {
