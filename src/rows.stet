@@ -94,11 +94,12 @@ type Part = header | row
 
 // Refuses the header, or the row that was just read, if it runs further than its file allows.
 fn check_line_breaks(reader: csv.Reader, part: Part, span: Span) fails Invalid {
-  if not has_line_break(if part is :header { reader.names } else { reader.row }) { return }
   match span {
     :one_line(row_name) => {
-      rule = "{row_name} has to be on one line, and so does the header"
-      fail invalid_at(reader.line, "a cell holds a line break ({rule})")
+      if has_line_break(if part is :header { reader.names } else { reader.row }) {
+        rule = "{row_name} has to be on one line, and so does the header"
+        fail invalid_at(reader.line, "a cell holds a line break ({rule})")
+      }
     }
     :many_lines(amount) => {
       hides_rows = match part {
