@@ -1,27 +1,30 @@
 // Finds names that a reader could take for the same person's, lot's or group's.
 import unicode
+import ./keyboards { keyboard_twin, with_commas_below }
 
 // Turkish pairs i with İ and ı with I, and other languages pair i with I. So all four look alike.
 const dot_above: Char = '\u{307}'
-
-const comma_below: Char = '\u{326}'
-const cedilla: Char = '\u{327}'
 
 pub spec fn is_lookalike(name: Text, other: Text) -> Bool {
   name != other and appearance(name) == appearance(other)
 }
 
-// Returns the same key for names that differ only in case, spacing, invisible characters or the
-// form of a character. Accents and word breaks still count.
+// Returns the same key for names that differ only in:
+// - case, invisible characters, a letter's style or how an accent is encoded (`normalized`);
+// - the kind or number of spaces (`is_gap`);
+// - the style of an apostrophe, a quotation mark or a dash (`plain_mark`);
+// - a Latin letter and its Cyrillic or Greek twin (`latin_twin`);
+// - a pair of letters that differs by keyboard (keyboards.stet).
+//
+// Accents and word breaks still count.
 pub fn appearance(name: Str) -> Text {
   // Most names need only this, which is quicker.
   if name.bytes.all(byte => ' ' <= byte <= '~' and byte != '`') and not name.contains("  ") {
     return name.trim().lower_ascii()
   }
 
-  // NFKD undoes styling, such as ligatures and full-width letters, and splits off the accents.
   var key = "", is_after_space = false
-  for c in unicode.fold_full(unicode.nfkd(visible(name))).chars {
+  for c in normalized(name).chars {
     if is_gap(c) {
       is_after_space = true
     } else if not (c == dot_above and key.ends_with("i")) {
@@ -31,44 +34,24 @@ pub fn appearance(name: Str) -> Text {
     }
   }
 
-  if key.chars.any(c => is_hook(c)) { with_commas_below(key) } else { key }
+  with_commas_below(key)
 }
 
-fn is_hook(c: Char) -> Bool { c == comma_below or c == cedilla }
-
-// Some Romanian keyboards put a comma below s and t, and others a cedilla. This makes either one a
-// comma, and puts it before the letter's other accents, since NFKD sorts the two differently.
-fn with_commas_below(key: Str) -> Text {
-  var text = "", accents = "", is_on_s_or_t = false
-  for c in key.chars {
-    if unicode.category(c) is not (:nonspacing_mark | :spacing_mark) {
-      text.add(replace(edit accents, ""))
-      text.push_char(c)
-      is_on_s_or_t = c is 's' | 't'
-    } else if is_on_s_or_t and is_hook(c) {
-      text.push_char(comma_below)
-    } else {
-      accents.push_char(c)
-    }
-  }
-
-  text + accents
-}
-
-// This comes before NFKD, which can't sort accents past an invisible character, and would turn an
-// acute that's typed as an apostrophe into a space and an accent.
-fn visible(name: Str) -> Text {
+// Drops case and invisible characters. NFKD splits off the accents, and undoes styling such as
+// ligatures and full-width letters.
+fn normalized(name: Str) -> Text {
   var text = ""
   for c in name.chars {
-    if c is '\u{b4}' | '\u{384}' | '\u{1ffd}' {
-      text.push('\'')
-    } else if not is_invisible(c) {
-      text.push_char(c)
-    }
+    // These two come before NFKD, which would turn a lone acute into a space and an accent, and
+    // can't sort accents past an invisible character.
+    if is_lone_acute(c) { text.push('\'') } else if not is_invisible(c) { text.push_char(c) }
   }
 
-  text
+  unicode.fold_full(unicode.nfkd(text))
 }
+
+// An acute accent that's on no letter has been typed for an apostrophe, as in O´Neil.
+fn is_lone_acute(c: Char) -> Bool { c is '\u{b4}' | '\u{384}' | '\u{1ffd}' }
 
 // The empty Braille pattern isn't whitespace to Unicode, but it looks like a space.
 internal fn is_gap(c: Char) -> Bool { c.is_space() or c == '\u{2800}' }
@@ -85,14 +68,6 @@ fn plain_mark(c: Char) -> Char? {
     '\u{2043}' | '\u{2053}' | '\u{2212}' => '-'
     else => if unicode.category(c) is :dash_punctuation { '-' } else { none }
   }
-}
-
-// Gives one letter for a pair that different keyboards type for the same name.
-table keyboard_twin(c: Char) -> Char? {
-  '\u{f0}'  => '\u{111}'  // Eth and d with a stroke, whose capitals look the same.
-  '\u{6cc}' => '\u{64a}'  // The Persian and the Arabic yeh.
-  '\u{6a9}' => '\u{643}'  // The Persian and the Arabic kaf.
-  else      => none
 }
 
 // Gives the ASCII letter for a dotless i, or for a Cyrillic or Greek letter that looks like a Latin
