@@ -58,11 +58,21 @@ internal fn is_gap(c: Char) -> Bool { c.is_space() or c == '\u{2800}' }
 
 internal fn is_invisible(c: Char) -> Bool { c > '\u{7f}' and unicode.is_default_ignorable(c) }
 
+// Unicode counts these as letters, but they look like a single or a double quotation mark.
+internal fn is_single_quote_letter(c: Char) -> Bool {
+  c is '\u{2b9}' | '\u{2bb}'..='\u{2bd}' | '\u{a78b}' | '\u{a78c}'
+}
+
+internal fn is_double_quote_letter(c: Char) -> Bool { c is '\u{2ba}' | '\u{2ee}' }
+
 // Gives the ASCII character for an apostrophe, a quotation mark or a dash in another style.
+//
+// It leaves out the two letters that look like a double quotation mark. That's a known gap, and
+// closing it would refuse names that are accepted today.
 fn plain_mark(c: Char) -> Char? {
+  if is_single_quote_letter(c) { return '\'' }
   match c {
-    '`' | '\u{2b9}' | '\u{2bb}'..='\u{2bd}' | '\u{2032}' | '\u{a78c}' => '\''
-    '\u{2018}'..='\u{201b}' | '\u{2039}' | '\u{203a}' => '\''
+    '`' | '\u{2032}' | '\u{2018}'..='\u{201b}' | '\u{2039}' | '\u{203a}' => '\''
     '\u{201c}'..='\u{201f}' | '\u{ab}' | '\u{bb}' | '\u{2e42}' => '"'
     '\u{300c}'..='\u{300f}' | '\u{301d}'..='\u{301f}' => '"'
     '\u{2043}' | '\u{2053}' | '\u{2212}' => '-'

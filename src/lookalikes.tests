@@ -59,6 +59,14 @@ test "the form of a letter or a mark makes no difference" {
   expect look_alike("Lee-Ng", each("Lee\u{2011}Ng", "Lee\u{2013}Ng", "Lee\u{2212}Ng"))
 }
 
+test "a letter that looks like a single quotation mark is taken for one, but not a double one" {
+  for c in "\u{2b9}\u{2bb}\u{2bc}\u{2bd}\u{a78b}\u{a78c}".chars {
+    expect look_alike("a{c}b", "a'b")
+  }
+
+  for c in "\u{2ba}\u{2ee}".chars { expect not look_alike("a{c}b", "a\"b") }
+}
+
 test "Cyrillic and Greek letters are matched with the Latin ones that they look like" {
   expect look_alike("ABCEHIJKMOPSTXY", "АВСЕНІЈКМОРЅТХУ")
   expect look_alike("ABEHIKMNOPTXYZ", "ΑΒΕΗΙΚΜΝΟΡΤΧΥΖ")

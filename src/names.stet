@@ -1,6 +1,6 @@
 // What a name in a file may be. A cell is tested against its column's type as it's decoded.
 import unicode
-import ./lookalikes { is_gap, is_invisible }
+import ./lookalikes { is_double_quote_letter, is_gap, is_invisible, is_single_quote_letter }
 
 // Names are printed in the results, where a line break could forge another lot's result.
 type PrintableName = Text where is_printable(it), "can't be blank or hold control characters"
@@ -26,9 +26,7 @@ fn has_letter_or_digit(name: Str) -> Bool { name.chars.any(c => is_letter_or_dig
 
 fn is_letter_or_digit(c: Char) -> Bool {
   // Unicode counts these as letters, but they look like quotation marks, or like nothing.
-  if c is '\u{2b9}'..='\u{2bd}' | '\u{2ee}' | '\u{a78b}' | '\u{a78c}' or is_invisible(c) {
-    return false
-  }
+  if is_single_quote_letter(c) or is_double_quote_letter(c) or is_invisible(c) { return false }
 
   match unicode.category(c) {
     :uppercase_letter | :lowercase_letter | :titlecase_letter | :modifier_letter | :other_letter =>

@@ -33,7 +33,7 @@ fn expect_taken_for_mangled(name: Str) {
 
 // Ditto marks, dashes and other signs. Unicode counts those on the last line as letters.
 const signs = "\"',.-?*=#/^~_\u{201d}\u{2033}\u{3003}\u{bb}\u{2014}\u{2026}\u{2191}\u{a3}\u{1f446}"
-  + "\u{2b9}\u{2ba}\u{2bc}\u{2ee}\u{a78c}"
+  + "\u{2b9}\u{2ba}\u{2bb}\u{2bc}\u{2bd}\u{2ee}\u{a78b}\u{a78c}"
 
 // Letters and numerals of many scripts.
 const letters_and_digits = "aZ7\u{eb}\u{416}\u{3a9}\u{5d0}\u{639}\u{915}\u{674e}\u{3042}\u{ae40}"
