@@ -34,7 +34,7 @@ pub type BidBook {
     every other, _ in @lots { not is_lookalike(lot, other) }
   }
 
-  claim every lot, _ in @lots { @lot_names.like(lot, whole_sale) == lot }
+  claim every lot, _ in @lots { @lot_names.name_for(appearance(lot), whole_sale) == lot }
   claim every _, lot in @lot_names.names { @lots.has(lot) }
 
   // Two bids on a lot whose names look the same are one bidder's, so they never compete.
@@ -45,7 +45,9 @@ pub type BidBook {
   }
 
   claim every lot, entry in @lots {
-    every bid in entry.bids { @bidder_names.like(bid.bidder, lot) == bid.bidder }
+    every bid in entry.bids {
+      @bidder_names.name_for(appearance(bid.bidder), lot) == bid.bidder
+    }
   }
 
   claim every key, name in @bidder_names.names {
@@ -61,9 +63,11 @@ pub type BidBook {
   // `instructed_names` and `roster` agree with the instructions and the bids.
   claim every _, name in @instructed_names.names { @instructions.binds(name) }
   claim every bidder, _ in @instructions.limits {
-    @instructed_names.like(bidder, whole_sale) == bidder
+    @instructed_names.name_for(appearance(bidder), whole_sale) == bidder
   }
-  claim every key, _ in @instructions.groups { @instructed_names.like(key.0, whole_sale) == key.0 }
+  claim every key, _ in @instructions.groups {
+    @instructed_names.name_for(appearance(key.0), whole_sale) == key.0
+  }
   claim if @roster is some(roster) { roster.agrees_with(@bidder_names) }
 
 data Lot { terms: Terms, bids: List<Bid> = [] }
@@ -233,7 +237,7 @@ pub fn BidBook.add_group(edit self, bidder: Str, group: Str, lots: Set<Text>)
     == ((old self).is_unmistakable(bidder)
       and lots.size >= 2
       and every lot in lots { (old self).has_bid_on(bidder, lot) }
-      and (old @group_names).like(group, bidder) is none)
+      and (old @group_names).name_for(appearance(group), bidder) is none)
   claim if fails { @is_unchanged_from(old self) }
   claim if succeeds {
     @instructions.adds_group_to(old @instructions, bidder, group, lots)

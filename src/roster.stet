@@ -1,6 +1,6 @@
 // Says whether a name has bid on any lot of a sale, and whether one that looks like it has.
 import ./instructions { InstructionProblem }
-import ./lookalikes { is_lookalike }
+import ./lookalikes { appearance }
 import ./spellings { Spelling, Spellings, WholeSale, whole_sale }
 
 // It has the first name to bid with each appearance, and the next that's spelled differently. Any
@@ -9,42 +9,45 @@ pub type Roster {
   first: Spellings<WholeSale> = Spellings.new(),
   second: Spellings<WholeSale> = Spellings.new(),
 }
-  claim every _, name in @second.names {
-    @first.like(name, whole_sale) is some(first) and first != name
-  }
+  claim every key, name in @second.names { @first.names.get(key) is some(first) and first != name }
 
-pub spec fn Roster.has(self, name: Text) -> Bool {
-  @first.like(name, whole_sale) == name or @second.like(name, whole_sale) == name
+// It has the name, or else two others with its appearance.
+pub spec fn Roster.covers(self, name: Text, look: Text) -> Bool {
+  @first.name_for(look, whole_sale) == name or @second.name_for(look, whole_sale) is not none
 }
 
-// It has the name, or else two that look like it.
-pub spec fn Roster.covers(self, name: Text) -> Bool {
-  @first.like(name, whole_sale) == name or @second.like(name, whole_sale) is not none
-}
-
-// It has none but these bidders, and covers them all.
+// It covers all of these bidders, and has no others.
 pub spec fn Roster.agrees_with(self, bidders: Spellings<Text>) -> Bool {
-  every name: Text {
-    if bidders.has_anywhere(name) { @covers(name) } else { not @has(name) }
-  }
+  every key, name in bidders.names { @covers(name, key.1) }
+    and every _, name in @first.names { bidders.has_anywhere(name) }
+    and every _, name in @second.names { bidders.has_anywhere(name) }
 }
 
 pub fn Roster.of(bidders: Spellings<Text>) -> Roster {
   claim result.agrees_with(bidders)
 
   var roster = Roster {}
-  for _, name in bidders.names { roster.add(name) }
+  for _, name in bidders.names {
+    invariant every key, done in bidders.names { _rest.has(key) or roster.covers(done, key.1) }
+    invariant every _, known in roster.first.names { bidders.has_anywhere(known) }
+    invariant every _, known in roster.second.names { bidders.has_anywhere(known) }
+
+    roster.add(name)
+  }
+
   roster
 }
 
 pub fn Roster.add(edit self, bidder: Str) {
+  claim @covers(bidder, appearance(bidder))
   claim every name: Text {
-    if name == bidder or (old self).covers(name) { @covers(name) }
+    every look: Text {
+      if (old self).covers(name, look) { @covers(name, look) }
+    }
   }
 
-  claim every name: Text {
-    if @has(name) { name == bidder or (old self).has(name) }
-  }
+  claim every key, name in @first.names { name == bidder or (old @first).names.get(key) == name }
+  claim every key, name in @second.names { name == bidder or (old @second).names.get(key) == name }
 
   if @first.add(Spelling(bidder), within: whole_sale) is not none {
     _ = @second.add(Spelling(bidder), within: whole_sale)
@@ -54,9 +57,8 @@ pub fn Roster.add(edit self, bidder: Str) {
 // Refuses a name that might not reach all of one person's bids.
 pub fn Roster.check(self, bidder: Spelling) fails InstructionProblem {
   claim succeeds
-    == (@has(bidder.name) and every other: Text {
-      if @has(other) { not is_lookalike(bidder.name, other) }
-    })
+    == (@first.name_for(bidder.look, whole_sale) == bidder.name
+      and @second.name_for(bidder.look, whole_sale) is none)
 
   first = @first.find(bidder, within: whole_sale) else fail :unknown_bidder(bidder.name)
   if first != bidder.name { fail :ambiguous_bidder(bidder.name, first) }

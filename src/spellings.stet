@@ -2,13 +2,13 @@
 import ./lookalikes { appearance }
 
 // A name with its appearance, so that several lookups only work that out once.
-pub type Spelling { pub readonly name: Str, key: Text }
-  claim @key == appearance(@name)
+pub type Spelling { pub readonly name: Str, pub readonly look: Text }
+  claim @look == appearance(@name)
 
 pub inline fn Spelling.new(name: Str) -> Spelling {
   claim result.name == name
 
-  Spelling { name, key: appearance(name) }
+  Spelling { name, look: appearance(name) }
 }
 
 // Names in the order that they were added. Each is within a scope, as a bidder's is within a lot,
@@ -22,9 +22,9 @@ pub type Spellings<Scope: Key + Copy> {
 pub data WholeSale {}
 pub const whole_sale = WholeSale {}
 
-// For claims: the name here that looks like this one.
-pub spec fn Spellings.like(self, name: Text, within: Scope) -> Text? {
-  @names.get((within, appearance(name)))
+// For claims: the name here that has this appearance.
+pub spec fn Spellings.name_for(self, look: Text, within: Scope) -> Text? {
+  @names.get((within, look))
 }
 
 pub spec fn Spellings.has_anywhere(self, name: Text) -> Bool {
@@ -39,24 +39,24 @@ pub fn Spellings.new() -> Spellings<Scope> {
 
 // Returns the name here that looks like this one, which may be that very name.
 pub inline fn Spellings.find(self, spelling: Spelling, take within: Scope) -> read Text? {
-  claim result == @like(spelling.name, within)
+  claim result == @name_for(spelling.look, within)
 
   if @names.is_empty() { return none }  // This only saves making the key.
-  @names.get((within, spelling.key))
+  @names.get((within, spelling.look))
 }
 
 // Adds the name if it's new. If one that only looks like it is here, it returns that one instead.
 pub inline fn Spellings.add(edit self, take spelling: Spelling, take within: Scope) -> Text? {
-  claim if (old self).like(spelling.name, within) is some(earlier) {
+  claim if (old self).name_for(spelling.look, within) is some(earlier) {
     identical(self, old self) and result == if earlier == spelling.name { none } else { earlier }
   } else {
-    @like(spelling.name, within) == spelling.name and result is none
+    @name_for(spelling.look, within) == spelling.name and result is none
   }
 
   claim every key: (Scope, Text) {
-    key == (within, appearance(spelling.name)) or @names.get(key) == (old @names).get(key)
+    key == (within, spelling.look) or @names.get(key) == (old @names).get(key)
   }
 
-  known = @names.get_or_insert((within, spelling.key), spelling.name)
+  known = @names.get_or_insert((within, spelling.look), spelling.name)
   if known == spelling.name { none } else { known }
 }
