@@ -1,5 +1,5 @@
 #!/bin/sh
-# Runs the built program, $PROGRAM, on README.md's example.
+# Runs the built program, $PROGRAM, on README.md's examples.
 set -eu
 
 example=$(dirname "$0")/../example
@@ -16,8 +16,15 @@ END
 "$PROGRAM" "$example/bids.csv" --lots "$example/lots.csv" --increments "$example/increments.csv" > out
 diff expected out
 
-# README.md shows those same lines.
-sed -n 's/^    Lot /Lot /p' "$example/../README.md" | diff expected -
+# README.md shows those same lines first, and each of its commands prints just what it shows.
+sed -n '/^```console$/,/^```$/p' "$example/../README.md" | grep -v '^```' > shown
+grep '^Lot ' shown | head -n 6 | diff expected -
+sed -n 's/^\$ //p' shown | while read -r command arguments; do
+  echo "\$ $command $arguments"
+  if [ "$command" = ../tmp/main ]; then command=$PROGRAM; fi
+  (cd "$example" && "$command" $arguments)
+done > printed
+diff shown printed
 
 "$PROGRAM" --help > out
 grep -q usage out

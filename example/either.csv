@@ -1,0 +1,3 @@
+bidder,group,lot
+Bob,clocks,3
+Bob,clocks,4

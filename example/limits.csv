@@ -1,0 +1,2 @@
+bidder,limit
+Cy,350
