@@ -47,7 +47,8 @@ and one that's cut has the cut amount as its maximum.
       U+06CC) and kaf (U+0643, U+06A9).
 
     Accents, word breaks and leading zeros count. So `Zoe` and `Zoë` are two people, and so are
-    `Stefan` and `Ștefan`, `Νίκος` and `ΝΙΚΟΣ`, `Li An` and `Lian`, and `007` and `7`.
+    `Stefan` and `Ștefan`, `Νίκος` and `ΝΙΚΟΣ`, `Li An` and `Lian`, and `007` and `7`. The letters
+    `ʺ` and `ˮ` (U+02BA, U+02EE) aren't taken for a style of quotation mark.
 11. Every bidder's or group's name that's accepted from a file has a letter or a digit. Any numeral
     counts as a digit, such as `Ⅳ` or `①`. A character that's invisible, or looks like a quotation
     mark, as `ʺ` (U+02BA) does, doesn't count as a letter even if Unicode says it's one.
@@ -82,7 +83,7 @@ and one that's cut has the cut amount as its maximum.
 - If a bidder leaves two different maximums on a lot at the same instant, the lower one stands, and
   the higher has no effect at all.
 - A bid can't be withdrawn, other than by removing its rows.
-- Times are compared to the nanosecond. There's no closing time, so every listed bid counts.
+- Times are compared to the nanosecond.
 - The reserve may be below the opening price, and then has no effect.
 - A lot that's bought for 0.00 uses up its groups. A limit of 0 makes even a bid on such a lot lapse.
 
@@ -95,9 +96,9 @@ and one that's cut has the cut amount as its maximum.
 
 ### Files and refusals
 
-- Column names ignore case, and extra columns are ignored. But no two columns, even extra ones, may
-  have the same name. The `reserve` column has to be there even if it's empty, so that a misspelled
-  header can't sell a lot below its reserve.
+- Column names ignore case, and no two columns, even extra ones, may have the same name. The
+  `reserve` column has to be there even if it's empty, so that a misspelled header can't sell a lot
+  below its reserve.
 - An empty line is skipped, but a line of just spaces is a row with too few cells, and is refused.
   Only plain spaces leave a row blank, so one with a tab or a no-break space in it is refused too.
 - A file needn't end with a line break. A line break in a cell is an LF or a CR.
@@ -108,8 +109,7 @@ and one that's cut has the cut amount as its maximum.
   and never rounded, if it's above 92,233,720,368,547,758.07.
 - The spaces around a cell are trimmed, and then lots and bidders are matched by their exact text.
   So a bid on `12a` isn't for lot `12A`.
-- The name of a lot, a bidder or a group is refused if it holds control characters, or has nothing
-  visible in it. A lot's or a group's may be `#N/A` or `1E+11`.
+- A name with nothing visible in it counts as blank. A lot's or a group's may be `#N/A` or `1E+11`.
 - A bid on an unlisted lot, a lot that's listed twice and a band that's listed twice are refused.
 - A name that has no bid, but looks like one that has, is refused as a lookalike, naming both.
 - A group with only one lot, or whose name looks like an earlier group's, is refused on the line of
