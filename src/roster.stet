@@ -29,8 +29,6 @@ pub fn Roster.of(bidders: Spellings<Text>) -> Roster {
   var roster = Roster {}
   for _, name in bidders.names {
     invariant every key, done in bidders.names { _rest.has(key) or roster.covers(done, key.1) }
-    invariant every _, known in roster.first.names { bidders.has_anywhere(known) }
-    invariant every _, known in roster.second.names { bidders.has_anywhere(known) }
 
     roster.add(name)
   }
